@@ -1,0 +1,68 @@
+// One scene as it's played to one audience: what they sing, and what's decided.
+import ./audience { Audience, Song }
+import ./refrain { Refrain }
+import ./scene { Choice, Deed, Scene }
+
+// Half the house has to know a moral before they'll sing it without waiting for the chorus.
+pub const by_heart = 50
+
+// `audience` is the audience as the scene opens. It sings `songs` before the decision, and
+// `late_song` after it.
+pub type Act {
+  pub readonly scene: Scene,
+  pub readonly audience: Audience,
+  pub readonly songs: List<Song>,
+  pub readonly is_swayed: Bool,
+  pub readonly late_song: Refrain?,
+}
+  // The audience sings only what it has been taught.
+  claim every song in @songs { @audience.lessons.has(song.cue.refrain) }
+  claim if @late_song is some(refrain) { @audience.lessons.has(refrain) }
+  // The decision follows from the scene and the songs before it, and from nothing else.
+  claim @is_swayed == sways(@scene, @songs)
+
+pub fn Act.new(take scene: Scene, take audience: Audience) -> Act {
+  claim identical(result.scene, scene) and identical(result.audience, audience)
+  claim result.songs == audience.choose(scene.cues)
+
+  songs = audience.choose(scene.cues)
+  is_swayed = sways(scene, songs)
+  moral = if is_swayed { scene.other.moral } else { scene.leaning.moral }
+  is_sung_late = audience.voices(moral) >= by_heart and not songs.any(it => it.cue.refrain == moral)
+  Act { scene, audience, songs, is_swayed, late_song: if is_sung_late { moral } else { none } }
+}
+
+// How hard the songs push toward a deed.
+pub fn push(songs: [Song], deed: Deed) -> Int {
+  songs.sum(song => if song.cue.toward == deed { song.urge() } else { 0 })
+}
+
+pub fn sways(scene: Scene, songs: [Song]) -> Bool {
+  // Nobody changes their mind in silence, or because of a song that urges them not to.
+  claim if result { songs.any(song => song.cue.toward == scene.other.deed) }
+
+  push(songs, scene.other.deed) > scene.resolve + push(songs, scene.leaning.deed)
+}
+
+pub fn Act.choice(self) -> read Choice {
+  if @is_swayed { @scene.other } else { @scene.leaning }
+}
+
+// Every refrain that the audience sang in this scene, in time or not.
+pub fn Act.sung(self) -> List<Refrain> {
+  claim every refrain in result { @audience.lessons.has(refrain) }
+
+  var sung = @songs.map(song => song.cue.refrain)
+  if @late_song is some(refrain) { sung.push(refrain) }
+  sung
+}
+
+// The refrains that the outcome is owed to. They either changed the decider's mind, or kept
+// another song from changing it.
+pub fn Act.causes(self) -> List<Refrain> {
+  claim every refrain in result { @songs.any(song => song.cue.refrain == refrain) }
+
+  was_in_doubt = push(@songs, @scene.other.deed) > @scene.resolve
+  deed = @choice().deed
+  @songs.filter(song => was_in_doubt and song.cue.toward == deed).map(song => song.cue.refrain)
+}
