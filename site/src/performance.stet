@@ -1,0 +1,66 @@
+// One night's performance, from the first scene to the last moral.
+import ./act { Act }
+import ./audience { Audience }
+import ./refrain { Refrain }
+import ./scene { Deed }
+import ./script/ending { Ending, ending_after }
+import ./script/plot
+
+// `earlier` has the morals that this audience heard on other nights, and `morals` has tonight's.
+// The last act is waiting for its moral, unless the play is over.
+pub type Performance {
+  pub readonly earlier: List<Refrain>,
+  pub readonly morals: List<Refrain>,
+  pub readonly acts: List<Act>,
+  pub readonly audience: Audience,
+}
+  claim @acts.size >= 1 and @morals.size <= @acts.size <= @morals.size + 1
+  claim @audience.lessons == @earlier + @morals
+  // Each scene is played to people who have heard just the morals that came before it.
+  claim every i, act in @acts { act.audience.lessons == @earlier + @morals[..i] }
+
+pub fn Performance.new(take audience: Audience) -> Performance {
+  claim result.earlier == audience.lessons and result.morals.is_empty()
+
+  first = Act(plot.scene_after([]), audience)
+  Performance { earlier: audience.lessons, morals: [], acts: [first], audience }
+}
+
+pub fn Performance.is_over(self) -> Bool { @morals.size == @acts.size }
+
+pub fn Performance.deeds(self) -> List<Deed> { @acts.map(act => act.choice().deed) }
+
+// This is none until the last scene has been reached.
+pub fn Performance.ending(self) -> Ending? { ending_after(@acts[@acts.size - 1].choice().deed) }
+
+// The chorus's only move. It comments on the latest scene, and then the next one is played.
+pub fn Performance.sing(edit self, moral: Refrain) {
+  // The chorus can't act. Nothing that it sings changes a scene that has already been decided.
+  claim every i, act in old @acts { identical(@acts[i], act) }
+  claim @acts.size >= old @acts.size and @earlier == old @earlier
+  claim if old @is_over() { identical(self, old self) } else { @morals == old @morals + [moral] }
+
+  if @is_over() { return }
+  latest = @acts[@acts.size - 1]
+  (sung, is_apt) = (latest.sung(), latest.choice().moral == moral)
+  next = if @ending() is none { some(plot.scene_after(@deeds())) } else { none }
+  @audience.hear(sung, moral, is_apt)
+  @morals.push(moral)
+  if next is some(scene) { @acts.push(Act(scene, @audience)) }
+}
+
+// The spec's first rule, in one piece.
+pub proof fn sings_only_what_was_taught(night: Performance, i: Size, refrain: Refrain) {
+  require i < night.acts.size and night.acts[i].sung().has(refrain)
+  claim night.earlier.has(refrain) or night.morals[..i].has(refrain)
+}
+
+// How the play ends if nobody ever sings.
+pub fn ending_in_silence() -> Ending {
+  var deeds = List<Deed>()
+  loop {
+    deed = plot.scene_after(deeds).leaning.deed
+    if ending_after(deed) is some(ending) { return ending }
+    deeds.push(deed)
+  }
+}
