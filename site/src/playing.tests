@@ -1,0 +1,24 @@
+// Steps that the page tests share.
+import test_tabs { BrowserTab, css, open_tab }
+import ./refrain { Refrain }
+
+pub fn open_play() -> BrowserTab {
+  tab = open_tab("/")
+  tab.click("Raise the curtain")
+  tab
+}
+
+// Goes from a scene's opening to its decision.
+pub fn hear_decision(tab: BrowserTab) {
+  tab.click("Listen to the house")
+  if not tab.is_visible("Choose a moral") { tab.click(css("#go-on")) }
+}
+
+// Plays a scene for each moral, and goes on to whatever follows the last.
+pub fn play(tab: BrowserTab, morals: [Refrain]) {
+  for moral in morals {
+    hear_decision(tab)
+    tab.click("Sing {moral.title}")
+    tab.click(css("#go-on"))
+  }
+}

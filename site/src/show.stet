@@ -1,0 +1,64 @@
+// A performance as the player sees it, a beat at a time.
+import ./act { Act }
+import ./performance { Performance }
+import ./refrain { Refrain }
+
+// Each scene goes from `opening` to `moral`, and leaves out `songs` if the audience has none.
+pub type Beat = lobby | opening | songs | decision | moral | finale
+
+pub type Show { pub readonly night: Performance, pub readonly beat: Beat }
+  claim if @beat == :moral { not @night.morals.is_empty() }
+  claim if @beat is :lobby | :opening | :songs | :decision { not @night.is_over() }
+  claim if @beat == :finale { @night.is_over() }
+
+pub fn Show.new(take night: Performance) -> Show {
+  beat: Beat = if night.is_over() { :finale } else { :lobby }
+  Show { night, beat }
+}
+
+// Scenes are numbered from 1. During a moral, the next scene has been worked out but isn't shown.
+pub fn Show.scene_number(self) -> Int {
+  if @beat == :moral { @night.morals.size } else { @night.acts.size }
+}
+
+pub fn Show.act(self) -> read Act { @night.acts[@scene_number() - 1] }
+
+pub fn Show.next_act(self) -> read Act? { @night.acts.get(@scene_number()) }
+
+pub fn Show.has_heard_songs(self) -> Bool { @beat is not :lobby | :opening }
+
+pub fn Show.is_decided(self) -> Bool { @beat is :decision | :moral | :finale }
+
+// The moral that the chorus has given the scene that's showing.
+pub fn Show.moral(self) -> Refrain? { @night.morals.get(@scene_number() - 1) }
+
+// Goes on to the next beat. After a decision, only a moral does that.
+pub fn Show.advance(edit self) {
+  claim identical(@night, old @night)
+
+  // The songs that sway a character are always heard before the decision.
+  claim if @beat == :decision and old @beat != :decision {
+    old @beat == :songs or @act().songs.is_empty()
+  }
+
+  @beat = match @beat {
+    :lobby => :opening
+    :opening => if @act().songs.is_empty() { :decision } else { :songs }
+    :songs | :decision => :decision
+    :moral => if @night.is_over() { :finale } else { :opening }
+    :finale => :finale
+  }
+}
+
+pub fn Show.sing(edit self, moral: Refrain) {
+  // The chorus sings once for each scene, and only after the decision.
+  claim if old @beat == :decision {
+    @beat == :moral and @night.morals == old @night.morals + [moral]
+  } else {
+    identical(self, old self)
+  }
+
+  if @beat != :decision { return }
+  @night.sing(moral)
+  @beat = :moral
+}

@@ -1,0 +1,16 @@
+// What the player reads before the curtain rises.
+
+pub view Lobby() {
+  <hgroup>
+    <p class="eyebrow">"Tonight, a tragedy in seven scenes"</p>
+    <h2>"The Dark Lamp"</h2>
+  </hgroup>
+  <p class="lead">
+    "You lead the chorus. You may comment on the play, but you can never act in it."
+  </p>
+  <p>"After each scene, choose a moral to sing. The audience will pick it up."</p>
+  <p>
+    "Repeat it, and they'll sing it on their own, whenever they think that it fits. The people on stage can hear them."
+  </p>
+  <p class="setting">"Be careful what you teach."</p>
+}

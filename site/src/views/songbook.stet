@@ -1,0 +1,52 @@
+// The refrains to choose from, each with how well the audience knows it.
+import ../audience
+import ../refrain { Refrain, words_of }
+import ../scene { Fit }
+import ../show { Show }
+
+pub view Songbook(show: Show, on.choose: Refrain) {
+  is_open = show.beat == :decision
+
+  <section id="songbook" class="songbook" class.open={is_open} aria-label="Refrains" tabindex="-1">
+    for refrain in Refrain.all {
+      <button
+        class="plain refrain"
+        aria-label="Sing {refrain.title}"
+        aria-describedby="about-{refrain.name}"
+        disabled={not is_open}
+        style.--refrain={refrain.color}
+        on.click={on.choose(refrain)}
+      >
+        <Card
+          refrain={refrain}
+          voices={show.night.audience.voices(refrain)}
+          is_apt={is_open and show.act().choice().moral == refrain}
+        />
+      </button>
+    }
+  </section>
+}
+
+view Card(refrain: Refrain, voices: Int, is_apt: Bool) {
+  <span class="title">{refrain.title} <kbd>"{Int(refrain) + 1}"</kbd></span>
+  <span id="about-{refrain.name}" class="about">
+    <span class="words">{words_of(refrain.couplet().first)}</span>
+    <span class="words">{words_of(refrain.couplet().second)}</span>
+    <span class="standing">
+      <span class="fame">{fame(voices)}</span>
+      if is_apt { <span class="apt">"suits this scene"</span> }
+    </span>
+  </span>
+  <span class="meter" style.width="{voices}%"></span>
+}
+
+// The wording changes at each point where the audience will sing it at a looser fit.
+fn fame(voices: Int) -> Text {
+  if voices == 0 { return "Nobody knows it" }
+  match Fit.all.first_where(fit => voices * fit.strength >= audience.least_urge) {
+    none => "{voices} half remember it"
+    some(:perfect) => "{voices} can hum it"
+    some(:fair) => "{voices} know the words"
+    some(:loose) => "{voices} can't stop singing it"
+  }
+}
