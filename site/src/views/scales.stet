@@ -30,7 +30,7 @@ pub view Scales(show: Show) {
 }
 
 view Side(choice: Choice, resolve: Int, songs: List<Song>, span: Int, is_chosen: Bool) {
-  <div class="side" class.chosen={is_chosen}>
+  <div class="option" class.chosen={is_chosen}>
     <span class="deed">
       {choice.label} if is_chosen { <span class="sr-only">" (chosen)"</span> }
     </span>
