@@ -16,7 +16,7 @@
   --radius: 4px;
 }
 
-body { background: var(--glaze); color: var(--cream) }
+html, body { background: var(--glaze) }
 
 .playhouse {
   display: grid;
@@ -26,6 +26,8 @@ body { background: var(--glaze); color: var(--cream) }
   min-height: 38rem;
   margin: auto;
   padding: 0 1rem 1rem;
+  background: var(--glaze);
+  color: var(--cream);
 }
 
 .playhouse > header { display: flex; align-items: center; gap: 0.25rem; min-height: 3.25rem }
@@ -105,6 +107,7 @@ main {
 
 .songbook .refrain {
   position: relative;
+  container-type: inline-size;
   display: grid;
   align-content: start;
   justify-content: stretch;
@@ -125,7 +128,7 @@ main {
 .refrain .title { display: flex; justify-content: space-between; color: var(--refrain); font-size: 0.75rem; font-weight: 700; letter-spacing: 0.1em; text-transform: uppercase }
 .refrain kbd { padding: 0; border: 0; background: none; box-shadow: none; color: inherit; font: inherit; visibility: hidden }
 .open .refrain kbd { visibility: visible }
-.refrain .words { display: block; font-size: 0.95rem; font-style: italic }
+.refrain .words { display: block; font-size: clamp(0.75rem, 6.1cqw, 1.05rem); font-style: italic }
 .refrain .standing { display: flex; flex-wrap: wrap; justify-content: space-between; gap: 0 0.5rem; margin-top: 0.2rem; color: var(--faded); font-size: 0.8rem }
 .refrain .apt { color: var(--refrain); font-weight: 700 }
 .refrain .meter { position: absolute; bottom: 0; left: 0; height: 4px; background: var(--refrain); transition: width 2s }

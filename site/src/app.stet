@@ -1,6 +1,7 @@
 // The page's frame, and the button that moves the play along.
 import ./show { Show }
 import ./state
+import ./theater/theater { Theater }
 import ./views/lobby { Lobby }
 import ./views/scene_page { ScenePage }
 import ./views/songbook { Songbook }
@@ -11,6 +12,7 @@ view Page() {
   <div class="playhouse dark">
     <header><h1>"The Audience Knows the Words"</h1></header>
     <main>
+      <Theater show={show}/>
       <section class="book" aria-label="The play">
         <article aria-live="polite" key={show.scene_number()}>
           match show.beat {

@@ -77,3 +77,15 @@ test "a double click sings one moral, and Choose a moral doesn't skip the choice
   tab.click("Next scene")
   expect tab.texts(css("h2")) == ["The Wreck"]
 }
+
+test "the stage shows who is in the scene, and what they did" {
+  tab = open_play()
+  expect tab.texts(css(".figure text")) == ["Theron", "Melitta"] and tab.count(css(".flame")) == 1
+  hear_decision(tab)
+
+  // The four torches are lit, and the harbor lamp is out.
+  expect tab.count(css(".flame")) == 4
+  tab.click("Sing Against pride")
+  tab.click("Next scene")
+  expect tab.texts(css(".figure text")) == ["Theron", "Lykos"]
+}
