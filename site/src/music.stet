@@ -3,7 +3,7 @@
 // Time is counted in eighth notes. Every refrain lasts one round, which is four bars.
 pub const eighths_in_bar = 8
 pub const eighths_in_round = 32
-pub const seconds_in_eighth = 0.24
+pub const ms_in_eighth = 240
 
 // The key is a MIDI number, where 60 is middle C.
 pub table Pitch | key: Int {
@@ -45,7 +45,7 @@ pub fn Chord.keys(self) -> List<Int> {
   [@root, @root + (if @is_major { 4 } else { 3 }), @root + 7]
 }
 
-pub fn seconds(eighths: Int) -> F64 { F64(eighths) * seconds_in_eighth }
+pub fn seconds(eighths: Int) -> F64 { F64(eighths * ms_in_eighth) / 1000.0 }
 
 // Sets a line of words to music, with a vowel, a pitch and a length for each syllable. Hyphens
 // divide a word into its syllables.

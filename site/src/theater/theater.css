@@ -1,5 +1,11 @@
-.theater { grid-area: theater; position: relative; margin: 0; container-type: inline-size }
+.theater { grid-area: theater; position: relative; margin: 0; container-type: size }
 svg { display: block; width: 100%; height: 100% }
 stop { transition: stop-color 1.5s }
 .backdrop { fill: var(--glaze); animation: appear 1s }
 .meander { fill: none; stroke: var(--clay); stroke-width: 1.8; opacity: 0.6 }
+
+/* On a narrow screen, the stage stays in sight while the book scrolls under it. */
+@media (max-width: 56rem) {
+  .theater { position: sticky; top: 0; z-index: 1; background: var(--glaze); container-type: inline-size }
+  svg { height: auto; max-height: 45dvh; margin-top: -7% }
+}

@@ -1,17 +1,30 @@
 // The picture of the whole theater.
+import ../conductor
+import ../score { Part }
 import ../show { Show }
 import ./figure { Figure }
+import ./house { Chorus, Crowd }
 import ./scenery { Scenery }
 import ./staging { Tableau }
+import ./surtitles { Surtitles }
 
 pub view Theater(show: Show) {
   tableau = staging.tableau(show.act().choice().deed, show.is_decided())
+  singing = if conductor.round is none { List<Part>() } else { conductor.parts }
 
   <figure class="theater">
     <svg viewBox="0 0 1000 630" role="img" aria-label={describe(tableau)}>
       <Paints tableau={tableau}/>
       <g transform="translate(0 376)"><Stage tableau={tableau} key={show.scene_number()}/></g>
+      <Chorus singing={singing}/>
+      <Crowd audience={show.night.audience} singing={singing}/>
     </svg>
+    // A new key starts the syllables over.
+    <Surtitles
+      parts={conductor.parts}
+      is_singing={conductor.round is not none}
+      key="{show.beat.name} {conductor.round else -1}"
+    />
   </figure>
 }
 

@@ -1,0 +1,44 @@
+// Tests of what the page shows while someone sings.
+import test_tabs { css, wait }
+import ./playing { hear_decision, open_play, play }
+
+with test_tabs
+
+const pride = "Stand tall, and call the lightning down. Make no great show before the town."
+
+test "the audience sings the words that the chorus sang, in just the seats that know them" {
+  tab = open_play()
+  hear_decision(tab)
+  expect tab.count(css(".spectator.untaught")) == 100 and tab.count(css("figcaption p")) == 0
+  tab.click("Sing Against pride")
+  expect tab.texts(css("figcaption p")) == ["Chorus {pride}"]
+  expect tab.count(css(".chorus.singing")) == 1 and tab.count(css(".spectator.singing")) == 0
+  expect tab.count(css(".spectator.pride")) == 35
+
+  tab.click("Next scene")
+  expect tab.count(css(".singing")) == 0 and tab.count(css("figcaption p")) == 0
+  tab.click("Listen to the house")
+  expect tab.texts(css("figcaption p")) == ["35 voices {pride}"]
+  expect tab.count(css(".chorus.singing")) == 0 and tab.count(css(".spectator.singing")) == 35
+}
+
+test "a song lasts for one round, and its words stay up afterward" {
+  tab = open_play()
+  play(tab, [:pride])
+  tab.click("Listen to the house")
+  wait(7500ms)
+  expect tab.count(css(".spectator.singing")) == 35
+  wait(300ms)
+  expect tab.count(css(".singing")) == 0 and tab.texts(css(".lyric")) == [pride]
+}
+
+test "a song that's cut short doesn't end the next one early" {
+  tab = open_play()
+  play(tab, [:pride])
+  tab.click("Listen to the house")
+  wait(5s)
+  tab.click("Let Theron decide")
+  tab.click("Sing Show mercy")
+  wait(7s)
+  expect tab.count(css(".chorus.singing")) == 1
+}

@@ -1,0 +1,26 @@
+figcaption { position: absolute; inset: 0 0 auto; display: grid; justify-items: center; align-content: center; min-height: 12% }
+
+p {
+  margin: 0;
+  padding: 0 0.8em;
+  background: rgb(20 14 11 / 0.85);
+  color: var(--refrain);
+  font-size: min(2.6cqw, 4.1cqh);
+  font-style: italic;
+  line-height: 1.25;
+  text-align: center;
+}
+
+small { margin-right: 0.6em; color: var(--faded); font-size: max(0.55em, 0.65rem); font-style: normal; letter-spacing: 0.1em; text-transform: uppercase }
+.singing .lyric span { animation: sung 0.9s backwards }
+
+@keyframes sung {
+  0% { color: color-mix(in srgb, var(--refrain) 45%, var(--glaze)) }
+  10% { color: white; text-shadow: 0 0 0.6em var(--refrain) }
+}
+
+/* There's no room over a small stage, so the words go under it. */
+@media (max-width: 56rem) {
+  figcaption { position: static; min-height: 2.6rem }
+  p { padding: 0; font-size: 0.95rem; text-wrap: balance }
+}
