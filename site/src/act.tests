@@ -51,12 +51,12 @@ test "a song that only agrees with a character caused nothing" {
   expect act.sung() == [:blood] and act.causes().is_empty()
 }
 
-test "a moral that's known by heart is sung after the decision, too late to sway it" {
-  // Fifty voices at a loose fit don't start a song, though they'd be enough to sway him.
+test "a moral that they know is sung after the decision, too late to sway it" {
+  // 25 voices at a loose fit don't start a song, though they'd be enough to sway him.
   scene = apology(0, [cue(:truth, :loose, :stay_silent, "")])
-  act = Act(scene, taught([:truth, :truth]))
+  act = Act(scene, taught([:truth]))
   expect act.late_song == :truth and act.choice().deed == :kneel and act.causes().is_empty()
-  expect Act(scene, taught([:truth, :truth, :oath])).late_song is none
+  expect Act(scene, taught([:truth, :oath])).late_song is none
 }
 
 test "the audience doesn't sing one refrain twice in a scene" {

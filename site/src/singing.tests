@@ -42,3 +42,18 @@ test "a song that's cut short doesn't end the next one early" {
   wait(7s)
   expect tab.count(css(".chorus.singing")) == 1
 }
+
+test "a song that comes after the decision is said to be too late, and isn't on the scales" {
+  tab = open_play()
+
+  // Patience fits the search only loosely, but it is the moral of what Melitta does there.
+  play(tab, [:patience, :pride, :mercy, :patience])
+  hear_decision(tab)
+  expect tab.texts(css(".late"))
+    == ["The audience sings Against haste before you can, too late to change anything."]
+  expect tab.texts(css(".weight")) == ["55", "0"]
+  expect tab.texts(css(".verdict")) == ["Nobody sings, so Melitta decides alone."]
+
+  // It was taught, sung back, left out once and taught again: 25 + 10 - 5 + 25.
+  expect tab.count(css(".spectator.singing.patience")) == 55
+}

@@ -59,8 +59,8 @@ view Spectator(seat: Seat, refrain: Refrain?, is_singing: Bool) {
       style.--lag="{seat.number * 53 % 17 * 20}ms"
     >
       <path d="M-16 14C-17-8-10-10-4-12H4C10-10 17-8 16 14Z"/>
+      if seat.number % 3 == 0 { <circle cy="-31" r="5"/> }
       <ellipse cy="-20" rx="8" ry="9.5"/>
-      if seat.number % 3 == 0 { <circle cy="-29" r="4.5"/> }
     </g>
   </g>
 }
