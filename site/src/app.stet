@@ -1,16 +1,31 @@
 // The page's frame, and the button that moves the play along.
+import icons { Icon }
+import ./conductor
 import ./show { Show }
+import ./sound/speakers { Speakers, WebAudio }
 import ./state
 import ./theater/theater { Theater }
 import ./views/lobby { Lobby }
 import ./views/scene_page { ScenePage }
 import ./views/songbook { Songbook }
 
+with Speakers = WebAudio {}
+
 view Page() {
   show = state.show
 
   <div class="playhouse dark">
-    <header><h1>"The Audience Knows the Words"</h1></header>
+    <header>
+      <h1>"The Audience Knows the Words"</h1>
+      <button
+        class="ghost icon"
+        aria-label="Mute"
+        aria-pressed={conductor.is_muted}
+        on.click={conductor.toggle_sound()}
+      >
+        <Icon name={if conductor.is_muted { icons.volume_x } else { icons.volume_2 }}/>
+      </button>
+    </header>
     <main>
       <Theater show={show}/>
       <section class="book" aria-label="The play">

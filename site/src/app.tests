@@ -1,7 +1,8 @@
 import test_tabs { css }
-import ./playing { hear_decision, open_play, play }
+import ./playing { Ears, hear_decision, open_play, play }
+import ./sound/speakers { Speakers }
 
-with test_tabs
+with test_tabs, Speakers = Ears {}
 
 test "the first scene is decided in silence, and only then can the chorus sing" {
   tab = open_play()

@@ -1,6 +1,8 @@
-// Keeps time through the score of the current beat.
+// Plays the score of the current beat, and keeps time through it.
 import ./music
 import ./score { Part }
+import ./sound/mix
+import ./sound/speakers { Speakers }
 import ./state
 
 const round_time = Duration.from_ms(music.eighths_in_round * music.ms_in_eighth)
@@ -16,10 +18,18 @@ pub live parts: List<Part> = @rounds.get(@round else @rounds.size - 1)?.parts el
 task keep_time {
   restart on state.show.beat, @rounds
 
+  Speakers.play(mix.sounds_for(state.show))
   for index in 0..@rounds.size {
     @round = index
     await sleep(round_time)
   }
 
   @round = none
+}
+
+pub var is_muted = false
+
+pub fn toggle_sound() {
+  @is_muted = not @is_muted
+  Speakers.set_muted(@is_muted)
 }

@@ -1,6 +1,16 @@
 // Steps that the page tests share.
 import test_tabs { BrowserTab, css, open_tab }
 import ./refrain { Refrain }
+import ./sound/mix { Sound }
+import ./sound/speakers { Speakers }
+
+// Speakers that make no sound, so that a test doesn't need a real browser.
+pub data Ears {}
+
+pub Ears is Speakers {
+  fn play(self, _sounds: [Sound]) {}
+  fn set_muted(self, _is_muted: Bool) {}
+}
 
 pub fn open_play() -> BrowserTab {
   tab = open_tab("/")

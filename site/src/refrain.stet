@@ -3,13 +3,14 @@
 import json { Json }
 import ./music { Note, set_line }
 
-pub table Refrain | title: Str       | color: Literal {
-  pride           | "Against pride"  | "#f2c14e"
-  oath            | "Keep your word" | "#b9a2f5"
-  patience        | "Against haste"  | "#72c3ee"
-  mercy           | "Show mercy"     | "#86d6a0"
-  truth           | "Tell the truth" | "#f4f0e4"
-  blood           | "Stand by kin"   | "#ff7d7d"
+// `home` is where in the house a refrain first catches on, from 0 on the left to 1000.
+pub table Refrain | title: Str       | color: Literal | home: Int {
+  pride           | "Against pride"  | "#f2c14e"      | 415
+  oath            | "Keep your word" | "#b9a2f5"      | 85
+  patience        | "Against haste"  | "#72c3ee"      | 750
+  mercy           | "Show mercy"     | "#86d6a0"      | 250
+  truth           | "Tell the truth" | "#f4f0e4"      | 585
+  blood           | "Stand by kin"   | "#ff7d7d"      | 915
 }
 
 pub Refrain is Json

@@ -1,8 +1,9 @@
 // Tests of what the page shows while someone sings.
 import test_tabs { css, wait }
-import ./playing { hear_decision, open_play, play }
+import ./playing { Ears, hear_decision, open_play, play }
+import ./sound/speakers { Speakers }
 
-with test_tabs
+with test_tabs, Speakers = Ears {}
 
 const pride = "Stand tall, and call the lightning down. Make no great show before the town."
 

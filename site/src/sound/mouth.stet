@@ -59,16 +59,16 @@ fn closing(syllable: Str) -> Mouth? {
 }
 
 table consonant(letter: u8) -> Mouth? {
-  's'                      => Mouth { low: 350.0, high: 1700.0, voice: 0.0, hiss: 1.0, hiss_pitch: 6200.0 }
-  't'                      => Mouth { low: 350.0, high: 1700.0, voice: 0.0, hiss: 0.6, hiss_pitch: 4300.0 }
-  'c' or 'k'               => Mouth { low: 350.0, high: 1600.0, voice: 0.0, hiss: 0.6, hiss_pitch: 1900.0 }
-  'f' or 'p' or 'h'        => Mouth { low: 350.0, high: 1000.0, voice: 0.0, hiss: 0.3, hiss_pitch: 1500.0 }
-  'b' or 'v'               => Mouth { low: 250.0, high: 950.0, voice: 0.15 }
-  'd' or 'g'               => Mouth { low: 250.0, high: 1750.0, voice: 0.15 }
-  'm'                      => Mouth { low: 250.0, high: 1000.0, voice: 0.45 }
-  'n'                      => Mouth { low: 250.0, high: 1550.0, voice: 0.45 }
-  'l' or 'r'               => Mouth { low: 350.0, high: 1100.0, voice: 0.6 }
-  'w'                      => Mouth { low: 300.0, high: 650.0, voice: 0.5 }
-  'y'                      => Mouth { low: 280.0, high: 2250.0, voice: 0.6 }
-  else                     => none
+  's'               => Mouth { low: 350.0, high: 1700.0, voice: 0.0, hiss: 1.0, hiss_pitch: 6200.0 }
+  't'               => Mouth { low: 350.0, high: 1700.0, voice: 0.0, hiss: 0.6, hiss_pitch: 4300.0 }
+  'c' or 'k'        => Mouth { low: 350.0, high: 1600.0, voice: 0.0, hiss: 0.6, hiss_pitch: 1900.0 }
+  'f' or 'p' or 'h' => Mouth { low: 350.0, high: 1000.0, voice: 0.0, hiss: 0.3, hiss_pitch: 1500.0 }
+  'b' or 'v'        => Mouth { low: 250.0, high: 950.0, voice: 0.15 }
+  'd' or 'g'        => Mouth { low: 250.0, high: 1750.0, voice: 0.15 }
+  'm'               => Mouth { low: 250.0, high: 1000.0, voice: 0.45 }
+  'n'               => Mouth { low: 250.0, high: 1550.0, voice: 0.45 }
+  'l' or 'r'        => Mouth { low: 350.0, high: 1100.0, voice: 0.6 }
+  'w'               => Mouth { low: 300.0, high: 650.0, voice: 0.5 }
+  'y'               => Mouth { low: 280.0, high: 2250.0, voice: 0.6 }
+  else              => none
 }

@@ -14,5 +14,5 @@
 
 @keyframes swell { to { transform: translateX(36px) } }
 @keyframes pitch { from { transform: rotate(-2deg) } to { transform: rotate(3deg) } }
-@keyframes fall { to { stroke-dashoffset: -70 } }
+@keyframes fall { to { transform: translate(-14px, 68.6px) } }
 @keyframes flicker { from { transform: skewX(-5deg) scaleY(0.92) } to { transform: skewX(5deg) scaleY(1.08) } }

@@ -51,7 +51,7 @@ view Sea() {
 
 view Rain() {
   <g class="rain">
-    for i in 0..46 { <path d="M{i * 24} {-420 - i * 37 % 60}l-90 440"/> }
+    for i in 0..46 { <path d="M{i * 24} {-400 - i * 37 % 60}l-99 484"/> }
   </g>
 }
 

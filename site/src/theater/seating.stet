@@ -27,9 +27,9 @@ fn seat(number: Int) -> Seat {
 const ranks: List<List<Int>> = Refrain.all.map(refrain => ranks_for(refrain))
 
 fn ranks_for(refrain: Refrain) -> List<Int> {
-  home = [415, 85, 750, 250, 585, 915][Int(refrain)]
-  queue =
-    seats.sorted_by(it => (it.x.to_int_clamped(0, 1000) - home).abs() + it.number * 37 % 11 * 14)
+  queue = seats.sorted_by(
+    it => (it.x.to_int_clamped(0, 1000) - refrain.home).abs() + it.number * 37 % 11 * 14
+  )
   seats.map(it => queue.find(it) else panic("every seat is in the queue"))
 }
 
