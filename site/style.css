@@ -101,6 +101,12 @@ main {
 .scales .bar i { transform-origin: left; animation: grow 1.6s ease-out }
 .scales .bar .resolve { background: #8a7260; animation: none }
 
+.chronicle { display: grid; gap: 0.2rem; margin: 0; padding-left: 1.3rem; color: var(--faded); font-size: 0.95rem }
+.chronicle .caused { color: var(--cream) }
+.chronicle .aside { font-size: 0.85rem }
+.encore { display: flex; flex-wrap: wrap; gap: 0.5rem }
+.book .encore button { flex: auto; font-size: 0.95rem }
+
 /* The songbook. */
 
 .songbook { grid-area: songbook; display: grid; grid-template-columns: repeat(3, 1fr); gap: 0.5rem; outline: none }

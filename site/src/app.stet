@@ -1,11 +1,12 @@
-// The page's frame, and the button that moves the play along.
+// The page's frame.
 import icons { Icon }
 import ./conductor
-import ./show { Show }
 import ./sound/speakers { Speakers, WebAudio }
 import ./state
 import ./theater/theater { Theater }
+import ./views/finale { Finale }
 import ./views/lobby { Lobby }
+import ./views/prompt { Prompt }
 import ./views/scene_page { ScenePage }
 import ./views/songbook { Songbook }
 
@@ -32,38 +33,13 @@ view Page() {
         <article aria-live="polite" key={show.scene_number()}>
           match show.beat {
             :lobby => <Lobby/>
-            :finale => if show.night.ending() is some(ending) { <h2>{ending.title}</h2> }
+            :finale => <Finale night={show.night}/>
             else => <ScenePage show={show}/>
           }
         </article>
-        if show.beat != :finale { <Prompt show={show}/> }
+        <Prompt show={show}/>
       </section>
       <Songbook show={show} on.choose={state.sing(value)}/>
     </main>
   </div>
-}
-
-view Prompt(show: Show) {
-  <footer>
-    if show.beat == :decision {
-      <p class="aside omen">"Your turn. What should the audience learn from that?"</p>
-    }
-    <button id="go-on" class.primary={show.beat != :decision} on.click={go_on()}>
-      {prompt_label(show)}
-    </button>
-  </footer>
-}
-
-fn prompt_label(show: Show) -> Text {
-  match show.beat {
-    :lobby => "Raise the curtain"
-    :opening => "Listen to the house"
-    :songs => "Let {show.act().scene.decider.title} decide"
-    :decision => "Choose a moral"
-    :moral | :finale => if show.night.is_over() { "On to the finale" } else { "Next scene" }
-  }
-}
-
-fn go_on() {
-  if state.show.beat == :decision { Window.focus("songbook") } else { state.advance() }
 }

@@ -15,8 +15,12 @@ pub var round: Int? = none
 // The last round's parts stay here once it's over, so that their words can still be read.
 pub live parts: List<Part> = @rounds.get(@round else @rounds.size - 1)?.parts else []
 
+pub var repeats = 0
+
+pub fn sing_again() { @repeats += 1 }
+
 task keep_time {
-  restart on state.show.beat, @rounds
+  restart on state.show.beat, @rounds, @repeats
 
   Speakers.play(mix.sounds_for(state.show))
   for index in 0..@rounds.size {

@@ -2,7 +2,7 @@
 import ./act { Act }
 import ./audience { Audience }
 import ./refrain { Refrain }
-import ./scene { Deed }
+import ./scene { Deed, Scene }
 import ./script/ending { Ending, ending_after }
 import ./script/plot
 
@@ -33,6 +33,11 @@ pub fn Performance.deeds(self) -> List<Deed> { @acts.map(act => act.choice().dee
 // This is none until the last scene has been reached.
 pub fn Performance.ending(self) -> Ending? { ending_after(@acts[@acts.size - 1].choice().deed) }
 
+// It's already settled which scene comes next, though not how it will go.
+pub fn Performance.next_scene(self) -> Scene? {
+  if @ending() is none { plot.scene_after(@deeds()) } else { none }
+}
+
 // The chorus's only move. It comments on the latest scene, and then the next one is played.
 pub fn Performance.sing(edit self, moral: Refrain) {
   // The chorus can't act. Nothing that it sings changes a scene that has already been decided.
@@ -43,7 +48,7 @@ pub fn Performance.sing(edit self, moral: Refrain) {
   if @is_over() { return }
   latest = @acts[@acts.size - 1]
   (sung, is_apt) = (latest.sung(), latest.choice().moral == moral)
-  next = if @ending() is none { some(plot.scene_after(@deeds())) } else { none }
+  next = @next_scene()
   @audience.hear(sung, moral, is_apt)
   @morals.push(moral)
   if next is some(scene) { @acts.push(Act(scene, @audience)) }

@@ -23,8 +23,6 @@ pub fn Show.scene_number(self) -> Int {
 
 pub fn Show.act(self) -> read Act { @night.acts[@scene_number() - 1] }
 
-pub fn Show.next_act(self) -> read Act? { @night.acts.get(@scene_number()) }
-
 pub fn Show.has_heard_songs(self) -> Bool { @beat is not :lobby | :opening }
 
 pub fn Show.is_decided(self) -> Bool { @beat is :decision | :moral | :finale }

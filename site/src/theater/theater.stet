@@ -23,7 +23,7 @@ pub view Theater(show: Show) {
     <Surtitles
       parts={conductor.parts}
       is_singing={conductor.round is not none}
-      key="{show.beat.name} {conductor.round else -1}"
+      key="{show.beat.name} {conductor.repeats} {conductor.round else -1}"
     />
   </figure>
 }

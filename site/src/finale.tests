@@ -1,0 +1,94 @@
+import test_tabs { css, wait }
+import ./playing { Ears, hear_decision, open_play, play }
+import ./refrain { Refrain }
+import ./sound/speakers { Speakers }
+
+with test_tabs, Speakers = Ears {}
+
+// Worked by hand, the audience after each scene is:
+//   1. pride 35
+//   2. pride 70, having sung it
+//   3. pride 65, oath 25
+//   4. pride 60, oath 20, truth 25, since an unsworn oath fits the door only fairly well
+//   5. pride 70, oath 15, truth 20, patience 35
+//   6. pride 80, oath 10, truth 15, patience 30, blood 25
+//   7. pride 90, oath 5, truth 10, patience 40, blood 35, mercy 25
+const proud_night: List<Refrain> = [:pride, :pride, :oath, :truth, :patience, :blood, :mercy]
+
+test "the finale tells how the songs caused the ending" {
+  tab = open_play()
+  play(tab, proud_night)
+  expect tab.texts(css("h2")) == ["A Calm Morning"]
+  expect tab.texts(css(".chronicle li")) == [
+    "Theron: Take the lamp's oil",
+    "Theron: Only send him away swayed by Against pride",
+    "Melitta: Keep the king's secret",
+    "Ione: Bolt the door",
+    "Lykos: Go home alone swayed by Against pride",
+    "Theron: Say nothing swayed by Against pride",
+    "Theron: Stay on the shore",
+  ]
+  expect tab.texts(css(".otherwise"))
+    == ["Had nobody sung at all, the ending would have been The Open Door."]
+}
+
+test "the finale adds a surviving refrain with each round, in sight and in sound" {
+  tab = open_play()
+  play(tab, proud_night)
+  expect tab.texts(css("figcaption small")) == ["5 voices"]
+  wait(8s)
+  expect tab.texts(css("figcaption small")) == ["5 voices", "10 voices"]
+  wait(31s)
+  order: List<Refrain> = [:oath, :truth, :mercy, :blood, :patience, :pride]
+  expect tab.texts(css(".singing .lyric")) == order.map(refrain => refrain.words())
+
+  sounds = Speakers.play.calls[Speakers.play.calls.size - 1].args.sounds
+  round_starts: List<Text> = ["0.00", "7.68", "15.36", "23.04", "30.72", "38.40"]
+  for i, refrain in order {
+    starts = sounds.filter(it => it.clip == :song(refrain, :crowd)).map(it => it.at.to_fixed(2))
+    expect starts == round_starts[i..]
+  }
+
+  wait(8s)
+  expect tab.count(css(".singing")) == 0 and tab.count(css(".lyric")) == 6
+  tab.click("Hear the finale again")
+  expect tab.texts(css(".singing small")) == ["5 voices"]
+}
+
+test "the same audience remembers its songs, and can stop the tragedy before it starts" {
+  tab = open_play()
+  play(tab, proud_night)
+  tab.click("Same audience, next night")
+  expect tab.has_text("Sing Against pride", "90 can't stop singing it")
+  expect tab.has_text("Sing Keep your word", "5 half remember it")
+  hear_decision(tab)
+  expect tab.texts(css(".omen")) == ["The play is over. Your last moral goes into the finale."]
+  tab.click("Sing Against pride")
+  tab.click("On to the finale")
+  expect tab.texts(css("h2")) == ["No Tragedy Tonight"]
+
+  // The oath's last five voices have forgotten it.
+  wait(1m)
+  expect tab.count(css(".lyric")) == 5
+  expect not tab.texts(css(".lyric")).has(Refrain.oath.words())
+}
+
+test "a new audience knows nothing, and the finale stops for it" {
+  tab = open_play()
+  play(tab, proud_night)
+  tab.click("New audience")
+  expect tab.count(css(".spectator.untaught")) == 100 and tab.count(css(".lyric")) == 0
+  expect tab.is_focused("Listen to the house")
+  hear_decision(tab)
+  expect tab.texts(css(".omen"))
+    == ["Coming next: A grieving man is about to say something in anger."]
+}
+
+test "a double click on the way to the finale doesn't skip it" {
+  tab = open_play()
+  play(tab, proud_night[..6])
+  hear_decision(tab)
+  tab.click("Sing Show mercy")
+  tab.double_click("On to the finale")
+  expect tab.texts(css("h2")) == ["A Calm Morning"]
+}

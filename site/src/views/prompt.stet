@@ -1,0 +1,53 @@
+// The buttons under the book, which move the play along.
+import icons { Icon }
+import ../conductor
+import ../show { Show }
+import ../state
+
+pub view Prompt(show: Show) {
+  <footer>
+    if show.beat == :finale {
+      <Curtain/>
+    } else {
+      if show.beat == :decision { <p class="aside omen">{omen(show)}</p> }
+      <button id="go-on" class.primary={show.beat != :decision} on.click={go_on()}>
+        {label(show)}
+      </button>
+    }
+  </footer>
+}
+
+// These appear where "On to the finale" was, so they ignore the rest of a double click.
+view Curtain() {
+  <button autofocus class="ghost" on.click={conductor.sing_again()}>
+    <Icon name={icons.music}/> "Hear the finale again"
+  </button>
+  <div class="encore">
+    <button on.click={if event.click_count < 2 { state.play_to_new_audience() }}>
+      "New audience"
+    </button>
+    <button class="primary" on.click={if event.click_count < 2 { state.play_to_same_audience() }}>
+      "Same audience, next night"
+    </button>
+  </div>
+}
+
+fn omen(show: Show) -> Text {
+  next =
+    show.night.next_scene() else return "The play is over. Your last moral goes into the finale."
+  "Coming next: {next.omen}"
+}
+
+fn label(show: Show) -> Text {
+  match show.beat {
+    :lobby => "Raise the curtain"
+    :opening => "Listen to the house"
+    :songs => "Let {show.act().scene.decider.title} decide"
+    :decision => "Choose a moral"
+    :moral | :finale => if show.night.is_over() { "On to the finale" } else { "Next scene" }
+  }
+}
+
+pub fn go_on() {
+  if state.show.beat == :decision { Window.focus("songbook") } else { state.advance() }
+}
