@@ -139,6 +139,17 @@ main {
 .refrain .apt { color: var(--refrain); font-weight: 700 }
 .refrain .meter { position: absolute; bottom: 0; left: 0; height: 4px; background: var(--refrain); transition: width 2s }
 
+/* The dialogs. */
+
+dialog { border: 1px solid var(--edge); background: var(--panel); color: var(--cream) }
+dialog h2 { font-size: 1.6rem; font-weight: 400 }
+.endings { display: grid; gap: 0.45rem; padding: 0; list-style: none; color: var(--faded) }
+.endings li { display: grid; grid-template-columns: 9.5rem 1fr; gap: 0.5rem }
+.endings b { font-weight: 400 }
+.endings span { font-style: italic }
+.endings .seen { color: var(--cream) }
+.endings .seen b { color: var(--clay); font-weight: 700 }
+
 @keyframes appear { from { opacity: 0 } }
 @keyframes grow { from { transform: scaleX(0) } }
 

@@ -40,17 +40,19 @@ test "a song that agrees with a character adds to their resolve" {
   expect tab.texts(css(".verdict")) == ["The singing doesn't change Theron's mind."]
 }
 
-test "two songs can pull against each other" {
+test "two songs can push the same way" {
   tab = open_play()
   play(tab, [:truth, :blood])
   hear_decision(tab)
   expect tab.texts(css(".weight")) == ["60", "180"]
+}
 
-  other = open_play()
-  play(other, [:truth, :oath])
-  hear_decision(other)
-  expect other.texts(css(".weight")) == ["135", "105"]
-  expect other.texts(css(".verdict")) == ["One song holds Melitta firm against the other."]
+test "two songs can pull against each other" {
+  tab = open_play()
+  play(tab, [:truth, :oath])
+  hear_decision(tab)
+  expect tab.texts(css(".weight")) == ["135", "105"]
+  expect tab.texts(css(".verdict")) == ["One song holds Melitta firm against the other."]
 }
 
 test "the songbook says how many people know each refrain" {

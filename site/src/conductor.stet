@@ -31,9 +31,8 @@ task keep_time {
   @round = none
 }
 
-pub var is_muted = false
+task follow_mute {
+  restart on state.is_muted
 
-pub fn toggle_sound() {
-  @is_muted = not @is_muted
-  Speakers.set_muted(@is_muted)
+  Speakers.set_muted(state.is_muted)
 }

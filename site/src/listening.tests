@@ -37,6 +37,6 @@ test "muting doesn't restart a song" {
   tab.click("Mute")
   expect tab.attribute("Mute", "aria-pressed") == "true"
   tab.click("Mute")
-  expect Speakers.set_muted.calls.map(call => call.args.is_muted) == [true, false]
+  expect Speakers.set_muted.calls.map(call => call.args.is_muted) == [false, true, false]
   expect Speakers.play.calls.size == played
 }

@@ -54,6 +54,21 @@ pub fn Performance.sing(edit self, moral: Refrain) {
   if next is some(scene) { @acts.push(Act(scene, @audience)) }
 }
 
+// Plays a saved list of morals to a new audience, over as many nights as it takes.
+pub fn resume(lessons: [Refrain]) -> Performance {
+  claim result.audience.lessons == lessons
+
+  var night = Performance(Audience())
+  for i, moral in lessons {
+    invariant night.audience.lessons == lessons[..i]
+
+    if night.is_over() { night = Performance(night.audience) }
+    night.sing(moral)
+  }
+
+  night
+}
+
 // The spec's first rule, in one piece.
 pub proof fn sings_only_what_was_taught(night: Performance, i: Size, refrain: Refrain) {
   require i < night.acts.size and night.acts[i].sung().has(refrain)

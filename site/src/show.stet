@@ -8,13 +8,10 @@ pub type Beat = lobby | opening | songs | decision | moral | finale
 
 pub type Show { pub readonly night: Performance, pub readonly beat: Beat }
   claim if @beat == :moral { not @night.morals.is_empty() }
-  claim if @beat is :lobby | :opening | :songs | :decision { not @night.is_over() }
+  claim if @beat is :opening | :songs | :decision { not @night.is_over() }
   claim if @beat == :finale { @night.is_over() }
 
-pub fn Show.new(take night: Performance) -> Show {
-  beat: Beat = if night.is_over() { :finale } else { :lobby }
-  Show { night, beat }
-}
+pub fn Show.new(take night: Performance) -> Show { Show { night, beat: :lobby } }
 
 // Scenes are numbered from 1. During a moral, the next scene has been worked out but isn't shown.
 pub fn Show.scene_number(self) -> Int {
@@ -40,10 +37,9 @@ pub fn Show.advance(edit self) {
   }
 
   @beat = match @beat {
-    :lobby => :opening
+    :lobby | :moral => if @night.is_over() { :finale } else { :opening }
     :opening => if @act().songs.is_empty() { :decision } else { :songs }
     :songs | :decision => :decision
-    :moral => if @night.is_over() { :finale } else { :opening }
     :finale => :finale
   }
 }

@@ -1,21 +1,48 @@
 // All that the page knows, and the moves that change it.
+import json { Json }
+import storage
 import ./audience { Audience }
 import ./performance { Performance }
 import ./refrain { Refrain }
+import ./script/ending { Ending }
 import ./show { Show }
 
-pub var show = Show(Performance(Audience()))
+// Only the morals are saved, and the rest is played again from them. So a save that's been edited
+// by hand still can't give the audience a song that it wasn't taught.
+data Saved { lessons: List<Refrain> = [], endings: List<Ending> = [], is_muted: Bool = false }
+Saved is Json
+
+live saved = storage.slot("playhouse", Saved {})
+
+pub var show = Show(performance.resume(@saved.value.lessons))
+pub live endings_seen = @saved.value.endings
+pub live is_muted = @saved.value.is_muted
 
 pub fn advance() { @show.advance() }
 
-pub fn sing(moral: Refrain) { @show.sing(moral) }
+pub fn sing(moral: Refrain) {
+  @show.sing(moral)
+  save()
+}
 
 pub fn play_to_new_audience() { begin(Audience()) }
 
 pub fn play_to_same_audience() { begin(@show.night.audience) }
 
+pub fn toggle_sound() { @saved.change(it => it.is_muted = not it.is_muted) }
+
 fn begin(take audience: Audience) {
   @show = Show(Performance(audience))
   @show.advance()
+  save()
   Window.focus("go-on")
+}
+
+fn save() {
+  night = @show.night
+  reached = if night.is_over() { night.ending() } else { none }
+  @saved.change(it => {
+    it.lessons = night.audience.lessons
+    if reached is some(ending) and not it.endings.has(ending) { it.endings.push(ending) }
+  })
 }

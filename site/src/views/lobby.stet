@@ -1,6 +1,7 @@
 // What the player reads before the curtain rises.
+import ../performance { Performance }
 
-pub view Lobby() {
+pub view Lobby(night: Performance) {
   <hgroup>
     <p class="eyebrow">"Tonight, a tragedy in seven scenes"</p>
     <h2>"The Dark Lamp"</h2>
@@ -13,4 +14,7 @@ pub view Lobby() {
     "Repeat it, and they'll sing it on their own, whenever they think that it fits. The people on stage can hear them."
   </p>
   <p class="setting">"Be careful what you teach."</p>
+  if not night.audience.lessons.is_empty() {
+    <p class="aside returning">"Your audience has kept its seats, and still knows its songs."</p>
+  }
 }

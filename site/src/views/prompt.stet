@@ -17,16 +17,13 @@ pub view Prompt(show: Show) {
   </footer>
 }
 
-// These appear where "On to the finale" was, so they ignore the rest of a double click.
 view Curtain() {
   <button autofocus class="ghost" on.click={conductor.sing_again()}>
     <Icon name={icons.music}/> "Hear the finale again"
   </button>
   <div class="encore">
-    <button on.click={if event.click_count < 2 { state.play_to_new_audience() }}>
-      "New audience"
-    </button>
-    <button class="primary" on.click={if event.click_count < 2 { state.play_to_same_audience() }}>
+    <button on.click={state.play_to_new_audience()}>"New audience"</button>
+    <button class="primary" on.click={state.play_to_same_audience()}>
       "Same audience, next night"
     </button>
   </div>
@@ -40,6 +37,8 @@ fn omen(show: Show) -> Text {
 
 fn label(show: Show) -> Text {
   match show.beat {
+    :lobby if show.night.is_over() => "Back to the finale"
+    :lobby if show.scene_number() > 1 => "Carry on with scene {show.scene_number()}"
     :lobby => "Raise the curtain"
     :opening => "Listen to the house"
     :songs => "Let {show.act().scene.decider.title} decide"

@@ -1,0 +1,79 @@
+import test_tabs { css, open_blank_tab }
+import ./playing { Ears, open_play, play }
+import ./sound/speakers { Speakers }
+
+with test_tabs, Speakers = Ears {}
+
+test "after a reload, the play carries on with the same audience" {
+  tab = open_play()
+  play(tab, [:pride, :pride])
+  tab.click("Mute")
+  tab.reload()
+  tab.click("Carry on with scene 3")
+  expect tab.texts(css("h2")) == ["The Keeper"]
+  expect tab.has_text("Sing Against pride", "70 know the words")
+  expect Speakers.set_muted.calls.last()?.args.is_muted == true
+}
+
+test "a reload finds the finale, or the second night" {
+  tab = open_play()
+  play(tab, [:mercy; 7])
+  tab.reload()
+  tab.click("Back to the finale")
+  tab.click("Same audience, next night")
+  play(tab, [:oath])
+  tab.reload()
+  tab.click("Carry on with scene 2")
+  expect tab.has_text("Sing Show mercy", "100 can't stop singing it")
+}
+
+test "an ending is listed once it's been reached, and only once" {
+  tab = open_play()
+  play(tab, [:pride; 6])
+  expect tab.is_visible("Endings 0/9")
+  play(tab, [:pride])
+  tab.click("New audience")
+  play(tab, [:pride; 7])
+  tab.click("Endings 1/9")
+  expect tab.texts(css(".endings .seen")) == ["A Calm Morning A king stays dry."]
+  expect tab.count(css(".endings b", text: "Not yet seen")) == 8
+}
+
+test "two tabs play their own performances, and neither loses the other's ending" {
+  first = open_play()
+  second = open_play()
+  play(first, [:pride; 3])
+  play(second, [:mercy; 7])
+  play(first, [:pride; 4])
+  expect first.texts(css("h2")) == ["A Calm Morning"]
+  expect first.is_visible("Endings 2/9") and second.is_visible("Endings 2/9")
+}
+
+test "starting over asks first, and stays done after a reload" {
+  tab = open_play()
+  expect tab.is_disabled("Start over")
+  play(tab, [:blood])
+  tab.click("Start over")
+  tab.press("escape")
+  expect tab.texts(css("h2")) == ["The Wreck"]
+  tab.click("Start over")
+  tab.click("Send them home")
+  expect tab.texts(css("h2")) == ["The Feast"]
+  tab.reload()
+  expect tab.is_visible("Raise the curtain") and tab.count(css(".spectator.untaught")) == 100
+}
+
+test "a save that can't be read gives a new play" {
+  tab = open_blank_tab()
+  tab.store(:local, "playhouse", `{"lessons":["envy"]}`)
+  tab.visit("/")
+  expect tab.is_visible("Raise the curtain")
+}
+
+test "the play can be played and muted when storage is full" {
+  tab = open_play()
+  tab.set_storage_full(true)
+  play(tab, [:pride])
+  tab.click("Mute")
+  expect tab.texts(css("h2")) == ["The Wreck"] and tab.attribute("Mute", "aria-pressed") == "true"
+}

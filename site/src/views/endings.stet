@@ -1,0 +1,16 @@
+// The endings that have been reached in this browser, and hints at the rest.
+import ../script/ending { Ending }
+
+pub view Endings(seen: List<Ending>) {
+  <h2>"Endings"</h2>
+  <ul class="endings">
+    for ending in Ending.all {
+      <li class.seen={seen.has(ending)}>
+        <b>
+          if seen.has(ending) { {ending.title} } else { "Not yet seen" }
+        </b>
+        <span>" {ending.hint}"</span>
+      </li>
+    }
+  </ul>
+}
