@@ -143,6 +143,10 @@ main {
 
 dialog { border: 1px solid var(--edge); background: var(--panel); color: var(--cream) }
 dialog h2 { font-size: 1.6rem; font-weight: 400 }
+.help { display: grid; gap: 0.6rem; line-height: 1.35 }
+.help p { margin: 0 }
+.help b { color: var(--clay) }
+dl.shortcuts { display: grid; grid-template-columns: repeat(auto-fit, minmax(9rem, 1fr)); gap: 0 1.5rem; font-size: 0.9rem }
 .endings { display: grid; gap: 0.45rem; padding: 0; list-style: none; color: var(--faded) }
 .endings li { display: grid; grid-template-columns: 9.5rem 1fr; gap: 0.5rem }
 .endings b { font-weight: 400 }
@@ -158,7 +162,12 @@ dialog h2 { font-size: 1.6rem; font-weight: 400 }
   .playhouse { height: auto; padding: 0 0.5rem 1rem }
   h1 { font-size: 0.8rem; letter-spacing: 0.08em }
   main { display: flex; flex-direction: column }
+  .playhouse > header { position: relative; z-index: 3 }
   .book article { padding: 1rem }
+  .book footer { position: sticky; bottom: 0; background: var(--panel) }
+  #last-line { scroll-margin: 75dvh 0 8rem }
+  .songbook { scroll-margin-top: 40dvh }
+  .open .refrain kbd { visibility: hidden }
   .songbook { grid-template-columns: repeat(auto-fit, minmax(15rem, 1fr)) }
 }
 

@@ -1,4 +1,6 @@
 // The page's frame.
+import widgets/shortcuts
+import ./keys
 import ./sound/speakers { Speakers, WebAudio }
 import ./state
 import ./theater/theater { Theater }
@@ -11,20 +13,35 @@ import ./views/songbook { Songbook }
 
 with Speakers = WebAudio {}
 
+// Keeps the newest lines of the play in sight.
+task follow_along {
+  restart on state.show.beat
+
+  await next_draw()
+  is_new_page = state.show.beat is :lobby | :opening | :finale
+  Window.scroll_into_view(if is_new_page { "top" } else { "last-line" })
+}
+
 view Page() {
+  var listener = shortcuts.Listener()
+
   show = state.show
 
-  <div class="playhouse dark">
+  <div
+    class="playhouse dark"
+    on.keydown={if @listener.press(event, keys.commands) is some(move) { keys.run(move) }}
+  >
     <Masthead/>
     <main>
       <Theater show={show}/>
       <section class="book" aria-label="The play">
-        <article aria-live="polite" key={show.scene_number()}>
+        <article aria-live="polite" tabindex="0" key="{show.scene_number()} {show.beat == :finale}">
           match show.beat {
             :lobby => <Lobby night={show.night}/>
             :finale => <Finale night={show.night}/>
             else => <ScenePage show={show}/>
           }
+          <div id="last-line"></div>
         </article>
         <Prompt show={show}/>
       </section>

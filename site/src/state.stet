@@ -18,11 +18,16 @@ pub var show = Show(performance.resume(@saved.value.lessons))
 pub live endings_seen = @saved.value.endings
 pub live is_muted = @saved.value.is_muted
 
-pub fn advance() { @show.advance() }
+// After a decision, the only way on is to choose a moral.
+pub fn go_on() {
+  if @show.beat == :decision { Window.focus("songbook") } else { @show.advance() }
+}
 
 pub fn sing(moral: Refrain) {
+  if @show.beat != :decision { return }
   @show.sing(moral)
   save()
+  Window.focus("go-on")
 }
 
 pub fn play_to_new_audience() { begin(Audience()) }

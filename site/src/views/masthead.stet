@@ -4,15 +4,21 @@ import widgets/dialog
 import ../script/ending { Ending }
 import ../state
 import ./endings { Endings }
+import ./help { Help }
+
+type Leaflet = endings | help
 
 pub view Masthead() {
-  var shows_endings = false
+  var leaflet: Leaflet? = none
   live seen_count = Ending.all.count(ending => state.endings_seen.has(ending))
 
-  <header>
+  <header id="top">
     <h1>"The Audience Knows the Words"</h1>
-    <button class="ghost" on.click={@shows_endings = true}>
+    <button class="ghost" on.click={@leaflet = :endings}>
       "Endings {@seen_count}/{Ending.all.size}"
+    </button>
+    <button class="ghost icon" aria-label="How it works" on.click={@leaflet = :help}>
+      <Icon name={icons.circle_question_mark}/>
     </button>
     <button
       class="ghost icon"
@@ -31,10 +37,16 @@ pub view Masthead() {
       <Icon name={if state.is_muted { icons.volume_x } else { icons.volume_2 }}/>
     </button>
   </header>
-  if @shows_endings {
-    <dialog.Dialog aria-label="Endings" on.close={@shows_endings = false}>
-      <Endings seen={state.endings_seen}/>
-      <footer><button on.click={@shows_endings = false}>"Back to the play"</button></footer>
+  if @leaflet is some(leaflet) {
+    <dialog.Dialog
+      aria-label={if leaflet == :help { "Help" } else { "Endings" }}
+      on.close={@leaflet = none}
+    >
+      match leaflet {
+        :endings => <Endings seen={state.endings_seen}/>
+        :help => <Help/>
+      }
+      <footer><button on.click={@leaflet = none}>"Back to the play"</button></footer>
     </dialog.Dialog>
   }
   <dialog.ConfirmDialog/>

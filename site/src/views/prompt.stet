@@ -10,7 +10,7 @@ pub view Prompt(show: Show) {
       <Curtain/>
     } else {
       if show.beat == :decision { <p class="aside omen">{omen(show)}</p> }
-      <button id="go-on" class.primary={show.beat != :decision} on.click={go_on()}>
+      <button id="go-on" class.primary={show.beat != :decision} on.click={state.go_on()}>
         {label(show)}
       </button>
     }
@@ -45,8 +45,4 @@ fn label(show: Show) -> Text {
     :decision => "Choose a moral"
     :moral | :finale => if show.night.is_over() { "On to the finale" } else { "Next scene" }
   }
-}
-
-pub fn go_on() {
-  if state.show.beat == :decision { Window.focus("songbook") } else { state.advance() }
 }

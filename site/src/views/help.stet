@@ -1,0 +1,23 @@
+// The rules, for a player who wants to plan.
+import widgets/shortcuts
+import ../audience { apt_lesson, forgetters, joiners, least_urge, lesson, seats }
+import ../keys
+
+pub view Help() {
+  <h2>"How the audience works"</h2>
+  <div class="help">
+    <p>
+      <b>"They learn. "</b>
+      "There are {seats} of them. Your moral reaches {lesson}, or {apt_lesson} if it suits the scene. When they sing it themselves, {joiners} more join in. When nobody sings it, {forgetters} forget."
+    </p>
+    <p>
+      <b>"They sing. "</b>
+      "A refrain's weight is the number who know it, doubled if it fits the scene fairly well and tripled if it fits perfectly. They sing the two heaviest that reach {least_urge}, and never one that doesn't fit at all."
+    </p>
+    <p>
+      <b>"The characters listen. "</b>
+      "Each leans one way, and takes a song to mean what they like. They change their mind if the other side weighs more. Nothing that's sung after a decision can alter it."
+    </p>
+  </div>
+  <shortcuts.Sheet commands={keys.commands}/>
+}
