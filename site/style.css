@@ -23,7 +23,8 @@ html, body { background: var(--glaze) }
   grid-template-rows: auto minmax(0, 1fr);
   max-width: 110rem;
   height: 100dvh;
-  min-height: 38rem;
+  min-height: 36rem;
+  max-height: 68vw;
   margin: auto;
   padding: 0 1rem 1rem;
   background: var(--glaze);
@@ -73,6 +74,7 @@ main {
 .book h2 { font-size: 2rem; font-weight: 400; line-height: 1.15 }
 .book footer { display: grid; gap: 0.5rem; padding: 0.75rem 1.25rem 1rem; border-top: 1px solid var(--edge) }
 .book footer button { min-height: 2.75rem; font-size: 1.05rem }
+footer button:not(.primary, .ghost) { border: 1px solid var(--clay); background: none; color: var(--cream) }
 
 .book .eyebrow {
   color: var(--clay);
@@ -100,6 +102,10 @@ main {
 .scales .bar { display: flex; gap: 1px; height: 0.65rem; background: var(--panel) }
 .scales .bar i { transform-origin: left; animation: grow 1.6s ease-out }
 .scales .bar .resolve { background: #8a7260; animation: none }
+
+.cast { display: grid; grid-template-columns: auto 1fr; align-items: baseline; gap: 0.25rem 1rem; margin: 0.5rem 0 0; padding-top: 1rem; border-top: 1px solid var(--edge) }
+.cast dt { color: var(--clay); font-size: 0.75rem; font-weight: 700; letter-spacing: 0.1em; text-transform: uppercase }
+.cast dd { margin: 0; color: var(--faded); font-size: 0.95rem }
 
 .chronicle { display: grid; gap: 0.2rem; margin: 0; padding-left: 1.3rem; color: var(--faded); font-size: 0.95rem }
 .chronicle .caused { color: var(--cream) }
@@ -130,6 +136,7 @@ main {
 }
 
 .songbook.open .refrain { border-color: var(--refrain); background: color-mix(in srgb, var(--refrain) 9%, var(--glaze)); color: var(--cream) }
+.songbook.open:focus .refrain { animation: beckon 0.5s 4 alternate }
 .songbook.open .refrain:hover { background: color-mix(in srgb, var(--refrain) 22%, var(--glaze)) }
 .refrain .title { display: flex; justify-content: space-between; color: var(--refrain); font-size: 0.75rem; font-weight: 700; letter-spacing: 0.1em; text-transform: uppercase }
 .refrain kbd { padding: 0; border: 0; background: none; box-shadow: none; color: inherit; font: inherit; visibility: hidden }
@@ -155,16 +162,18 @@ dl.shortcuts { display: grid; grid-template-columns: repeat(auto-fit, minmax(9re
 .endings .seen b { color: var(--clay); font-weight: 700 }
 
 @keyframes appear { from { opacity: 0 } }
+@keyframes beckon { to { background: color-mix(in srgb, var(--refrain) 30%, var(--glaze)) } }
 @keyframes grow { from { transform: scaleX(0) } }
 
 /* On a narrow screen there's one column, and the page scrolls in place of the book. */
 @media (max-width: 56rem) {
-  .playhouse { height: auto; padding: 0 0.5rem 1rem }
+  .playhouse { height: auto; max-height: none; padding: 0 0.5rem 1rem }
   h1 { font-size: 0.8rem; letter-spacing: 0.08em }
   main { display: flex; flex-direction: column }
   .playhouse > header { position: relative; z-index: 3 }
   .book article { padding: 1rem }
   .book footer { position: sticky; bottom: 0; background: var(--panel) }
+  .book footer:has(.encore) { position: static }
   #last-line { scroll-margin: 75dvh 0 8rem }
   .songbook { scroll-margin-top: 40dvh }
   .open .refrain kbd { visibility: hidden }

@@ -21,11 +21,11 @@ test "the finale tells how the songs caused the ending" {
   expect tab.texts(css("h2")) == ["A Calm Morning"]
   expect tab.texts(css(".chronicle li")) == [
     "Theron: Take the lamp's oil",
-    "Theron: Only send him away swayed by Against pride",
+    "Theron: Only send him away, swayed by Against pride",
     "Melitta: Keep the king's secret",
     "Ione: Bolt the door",
-    "Lykos: Go home alone swayed by Against pride",
-    "Theron: Say nothing swayed by Against pride",
+    "Lykos: Go home alone, swayed by Against pride",
+    "Theron: Say nothing, swayed by Against pride",
     "Theron: Stay on the shore",
   ]
   expect tab.texts(css(".otherwise"))

@@ -1,12 +1,12 @@
 // What a scene is made of. The scenes themselves are in script/.
 import ./refrain { Refrain }
 
-pub table Person | title: Str {
-  theron         | "Theron"
-  lykos          | "Lykos"
-  ione           | "Ione"
-  melitta        | "Melitta"
-  damaris        | "Damaris"
+pub table Person | title: Str | role: Str {
+  theron         | "Theron"   | "king of Kyra"
+  lykos          | "Lykos"    | "his brother, a helmsman"
+  ione           | "Ione"     | "the king's daughter"
+  melitta        | "Melitta"  | "keeper of the harbor lamp"
+  damaris        | "Damaris"  | "a queen across the water"
 }
 
 // Everything that anyone can decide to do. Each line has the two sides of one scene.

@@ -132,7 +132,7 @@ pub fn gate(has_knelt: Bool) -> Scene {
       if has_knelt {
         says(:ione, "Father knelt for you today. And I have shut you out once already.")
       } else {
-        says(:ione, "You drowned my brother, and now you bring me an army.")
+        says(:ione, "I shut one door on you, and now you bring me an army.")
       },
     ],
     decider: :ione,

@@ -27,3 +27,7 @@ text {
   text-anchor: middle;
   text-transform: uppercase;
 }
+
+.kneel .crown { display: none }
+
+@media (max-width: 40rem) { text { font-size: 22px; letter-spacing: 0.02em } }

@@ -52,7 +52,7 @@ view Head(person: Person) {
   match person {
     :theron => {
       <path class="hair" d="M-3-16L12-12L20 6Q2 4-3-16Z"/>
-      <path class="gold" d="M-14-29L-17-46L-8-38L-3-50L3-39L12-47L11-31Z"/>
+      <path class="gold crown" d="M-14-29L-17-46L-8-38L-3-50L3-39L12-47L11-31Z"/>
     }
     :lykos => {
       <path class="hair" d="M-3-16L12-12L15-2Q2 0-3-16Z"/>

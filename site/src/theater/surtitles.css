@@ -1,9 +1,11 @@
-figcaption { position: absolute; inset: 0 0 auto; display: grid; justify-items: center; align-content: center; min-height: 12% }
+figcaption { position: absolute; inset: 0 0 auto; display: grid; align-content: center; min-height: 12% }
+
+/* As the finale's lines pile up, they bring the dark down over the sky. */
+figcaption.layered { padding-bottom: 7cqh; background: linear-gradient(var(--glaze) 30%, rgb(20 14 11 / 0.82) calc(100% - 7cqh), transparent) }
+.layered p { font-size: min(2.2cqw, 3.4cqh) }
 
 p {
   margin: 0;
-  padding: 0 0.8em;
-  background: rgb(20 14 11 / 0.85);
   color: var(--refrain);
   font-size: min(2.6cqw, 4.1cqh);
   font-style: italic;
@@ -12,7 +14,7 @@ p {
 }
 
 small { margin-right: 0.6em; color: var(--faded); font-size: max(0.55em, 0.65rem); font-style: normal; letter-spacing: 0.1em; text-transform: uppercase }
-.singing .lyric span { animation: sung 0.9s backwards }
+.singing .syllable { animation: sung 0.9s backwards }
 
 @keyframes sung {
   0% { color: color-mix(in srgb, var(--refrain) 45%, var(--glaze)) }
@@ -22,5 +24,7 @@ small { margin-right: 0.6em; color: var(--faded); font-size: max(0.55em, 0.65rem
 /* There's no room over a small stage, so the words go under it. */
 @media (max-width: 56rem) {
   figcaption { position: static; min-height: 2.6rem }
-  p { padding: 0; font-size: 0.95rem; text-wrap: balance }
+  figcaption.layered { gap: 0.3rem; padding: 0; background: none }
+  p, .layered p { font-size: 0.95rem }
+  .second { display: block }
 }

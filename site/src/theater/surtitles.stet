@@ -1,9 +1,9 @@
 // The words that are being sung, with each syllable lit as its note comes.
-import ../music
+import ../music { Note }
 import ../score { Part }
 
 pub view Surtitles(parts: List<Part>, is_singing: Bool) {
-  <figcaption class.singing={is_singing}>
+  <figcaption class.singing={is_singing} class.layered={parts.size > 2}>
     for part in parts key part.refrain.name {
       <p style.--refrain={part.refrain.color}>
         <small>
@@ -13,11 +13,18 @@ pub view Surtitles(parts: List<Part>, is_singing: Bool) {
           }
         </small>
         <span class="lyric">
-          for note in part.refrain.notes() key note.start {
-            <span style.animation-delay="{note.start * music.ms_in_eighth}ms">{note.syllable}</span>
-          }
+          <span><Line notes={part.refrain.couplet().first}/></span>
+          <span class="second"><Line notes={part.refrain.couplet().second}/></span>
         </span>
       </p>
     }
   </figcaption>
+}
+
+view Line(notes: List<Note>) {
+  for note in notes key note.start {
+    <span class="syllable" style.animation-delay="{note.start * music.ms_in_eighth}ms">
+      {note.syllable}
+    </span>
+  }
 }

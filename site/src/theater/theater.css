@@ -9,3 +9,7 @@ stop { transition: stop-color 1.5s }
   .theater { position: sticky; top: 0; z-index: 1; background: var(--glaze); container-type: inline-size }
   svg { height: auto; max-height: 45dvh; margin-top: -7% }
 }
+
+/* That would leave no room to read in a short window, or under the finale's many lines. */
+@media (max-width: 56rem) { .theater.finale { position: relative } }
+@media (max-height: 34rem) { .theater { position: relative } }

@@ -12,7 +12,7 @@ pub view Theater(show: Show) {
   tableau = staging.tableau(show.act().choice().deed, show.is_decided())
   singing = if conductor.round is none { List<Part>() } else { conductor.parts }
 
-  <figure class="theater">
+  <figure class="theater" class.finale={show.beat == :finale}>
     <svg viewBox="0 0 1000 630" role="img" aria-label={describe(tableau)}>
       <Paints tableau={tableau}/>
       <g transform="translate(0 376)"><Stage tableau={tableau} key={show.scene_number()}/></g>

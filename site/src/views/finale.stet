@@ -26,7 +26,7 @@ view Entry(act: Act) {
     "{act.scene.decider.title}: {act.choice().label}"
     for i, refrain in act.causes() key i {
       <span class="aside" style.--refrain={refrain.color}>
-        if i > 0 { " and " } else if act.is_swayed { " swayed by " } else { " held firm by " }
+        if i > 0 { " and " } else if act.is_swayed { ", swayed by " } else { ", held firm by " }
         <b>{refrain.title}</b>
       </span>
     }

@@ -12,7 +12,7 @@ pub view Help() {
     </p>
     <p>
       <b>"They sing. "</b>
-      "A refrain's weight is the number who know it, doubled if it fits the scene fairly well and tripled if it fits perfectly. They sing the two heaviest that reach {least_urge}, and never one that doesn't fit at all."
+      "A refrain's weight is the number who know it, doubled if it fits the scene fairly well and tripled if it fits perfectly. They sing the two heaviest that reach {least_urge}, and never one that doesn't fit at all. If they know the moral of an outcome, they sing that afterward."
     </p>
     <p>
       <b>"The characters listen. "</b>

@@ -1,5 +1,6 @@
 // What the player reads before the curtain rises.
 import ../performance { Performance }
+import ../scene { Person }
 
 pub view Lobby(night: Performance) {
   <hgroup>
@@ -13,7 +14,15 @@ pub view Lobby(night: Performance) {
   <p>
     "Repeat it, and they'll sing it on their own, whenever they think that it fits. The people on stage can hear them."
   </p>
-  <p class="setting">"Be careful what you teach."</p>
+  <p class="setting">"Be careful what you teach, and turn your sound on."</p>
+  <dl class="cast">
+    for person in Person.all {
+      <dt>{person.title}</dt>
+      <dd>{person.role}</dd>
+    }
+    <dt>"The audience"</dt>
+    <dd>"a hundred people who mean well"</dd>
+  </dl>
   if not night.audience.lessons.is_empty() {
     <p class="aside returning">"Your audience has kept its seats, and still knows its songs."</p>
   }
