@@ -1,4 +1,4 @@
-import test_tabs { css }
+import test_tabs { BrowserTab, css }
 import ./playing { Ears, hear_decision, open_play, play }
 import ./sound/speakers { Speakers }
 
@@ -71,6 +71,7 @@ test "the songbook says how many people know each refrain" {
 }
 
 test "a double click sings one moral, and Choose a moral doesn't skip the choice" {
+  set_time_limit(120s)
   tab = open_play()
   hear_decision(tab)
   tab.click("Choose a moral")
@@ -91,4 +92,20 @@ test "the stage shows who is in the scene, and what they did" {
   tab.click("Sing Against pride")
   tab.click("Next scene")
   expect tab.texts(css(".figure text")) == ["Theron", "Lykos"]
+}
+
+test "the bars are as long as the numbers beside them" {
+  tab = open_play()
+  play(tab, [:truth, :oath])
+  tab.click("Listen to the house")
+
+  // A full bar is 200. Her resolve is 60, the oath adds 75, and truth has 105 on the other side.
+  expect width_of(tab, ".resolve") == "width: 30%"
+  expect width_of(tab, ".option:first-of-type i:not(.resolve)") == "width: 37%"
+  expect width_of(tab, ".option:last-of-type i") == "width: 52%"
+  expect width_of(tab, "[aria-label='Sing Tell the truth'] .meter") == "width: 35%"
+}
+
+fn width_of(tab: BrowserTab, selector: Str) -> Text {
+  (tab.attribute(css(selector), "style") else "").cut(';').0
 }

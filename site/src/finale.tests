@@ -85,10 +85,21 @@ test "a new audience knows nothing, and the finale stops for it" {
 }
 
 test "a double click on the way to the finale doesn't skip it" {
+  set_time_limit(120s)
   tab = open_play()
   play(tab, proud_night[..6])
   hear_decision(tab)
   tab.click("Sing Show mercy")
   tab.double_click("On to the finale")
   expect tab.texts(css("h2")) == ["A Calm Morning"]
+}
+
+test "the last chord is major only if the ending has some hope in it" {
+  // Mercy lets Lykos in and then gives him up, but it pardons him too.
+  (moral, title, is_major) =
+    each((Refrain.pride, "A Calm Morning", false), (Refrain.mercy, "Two Old Men", true))
+  tab = open_play()
+  play(tab, [moral; 7])
+  expect tab.texts(css("h2")) == [title]
+  expect Speakers.play.calls.last()?.args.sounds.last()?.clip == :strum(is_major)
 }

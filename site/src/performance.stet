@@ -42,6 +42,12 @@ pub fn Performance.next_scene(self) -> Scene? {
 pub fn Performance.sing(edit self, moral: Refrain) {
   // The chorus can't act. Nothing that it sings changes a scene that has already been decided.
   claim every i, act in old @acts { identical(@acts[i], act) }
+
+  // Nor does it choose the next scene, which follows from the deeds alone.
+  claim if @acts.size > old @acts.size {
+    @acts[old @acts.size].scene == plot.scene_after(old @deeds())
+  }
+
   claim @acts.size >= old @acts.size and @earlier == old @earlier
   claim if old @is_over() { identical(self, old self) } else { @morals == old @morals + [moral] }
 

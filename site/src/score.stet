@@ -17,6 +17,16 @@ pub fn rounds_for(show: Show) -> List<Round> {
     every part in round.parts { show.night.audience.lessons.has(part.refrain) }
   }
 
+  // What's heard before a decision is just the songs that it's made from.
+  claim if show.beat == :songs and not show.act().songs.is_empty() {
+    result.size == 1
+      and result[0].parts.map(part => part.refrain)
+        == show.act().songs.map(song => song.cue.refrain)
+  }
+
+  claim if show.beat is :lobby | :opening { result.is_empty() }
+  claim if show.beat == :finale { result == finale(show.night.audience) }
+
   if show.beat == :finale { return finale(show.night.audience) }
   parts = parts_in_scene(show)
   if parts.is_empty() { [] } else { [Round { parts }] }

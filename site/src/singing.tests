@@ -58,3 +58,13 @@ test "a song that comes after the decision is said to be too late, and isn't on 
   // It was taught, sung back, left out once and taught again: 25 + 10 - 5 + 25.
   expect tab.count(css(".spectator.singing.patience")) == 55
 }
+
+test "each syllable lights up when its note is due" {
+  tab = open_play()
+  hear_decision(tab)
+  tab.click("Sing Against pride")
+
+  // "down" comes after 12 eighth notes, and "town" after 28.
+  expect tab.attribute(css(".syllable", text: "down."), "style") == "animation-delay: 2880ms;"
+  expect tab.attribute(css(".syllable", text: "town."), "style") == "animation-delay: 6720ms;"
+}

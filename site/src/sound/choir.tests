@@ -1,3 +1,5 @@
+import ./band
+
 // How strongly a stretch of sound has a key in it, counting its first three harmonics.
 fn strength(samples: [F32], key: Int) -> F64 {
   var total = 0.0
@@ -33,4 +35,14 @@ test "a song never clips, starts and ends in silence, and is about as loud as th
   expect samples[0].abs() < 0.01 and samples[samples.size - 1].abs() < 0.01
   loudness = (samples.sum(sample => sample * sample) / F64(samples.size)).sqrt()
   expect 0.12 < loudness < 0.26
+}
+
+test "the lyre starts each bar on the root of the chord that the tunes are written over" {
+  samples = band.ground()
+  for bar, chord in music.ground {
+    from = music.seconds(bar * music.eighths_in_bar)
+    heard = samples[samples_in(from + 0.1)..samples_in(from + 0.45)]
+    nearby = List.filled_by(5, i => chord.root - 2 + i)
+    expect nearby.max_by(key => strength(heard, key)) == chord.root
+  }
 }
