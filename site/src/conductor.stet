@@ -15,6 +15,7 @@ pub var round: Int? = none
 // The last round's parts stay here once it's over, so that their words can still be read.
 pub live parts: List<Part> = @rounds.get(@round else @rounds.size - 1)?.parts else []
 
+// Counting the requests to hear it again is what restarts the score, and its surtitles.
 pub var repeats = 0
 
 pub fn sing_again() { @repeats += 1 }

@@ -103,3 +103,10 @@ test "the last chord is major only if the ending has some hope in it" {
   expect tab.texts(css("h2")) == [title]
   expect Speakers.play.calls.last()?.args.sounds.last()?.clip == :strum(is_major)
 }
+
+test "the finale credits a song that held someone firm" {
+  tab = open_play()
+  play(tab, [:truth, :oath, :oath, :oath, :oath, :oath, :oath])
+  expect tab.texts(css(".chronicle li"))[2]
+    == "Melitta: Keep the king's secret, held firm by Keep your word"
+}

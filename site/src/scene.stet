@@ -9,7 +9,7 @@ pub table Person | title: Str | role: Str {
   damaris        | "Damaris"  | "a queen across the water"
 }
 
-// Everything that anyone can decide to do. Each line has the two sides of one scene.
+// Everything that anyone can decide to do. They come in pairs, one pair to a scene.
 pub type Deed =
   | take_oil
   | spare_oil
