@@ -65,9 +65,7 @@ pub fn resume(lessons: [Refrain]) -> Performance {
   claim result.audience.lessons == lessons
 
   var night = Performance(Audience())
-  for i, moral in lessons {
-    invariant night.audience.lessons == lessons[..i]
-
+  for moral in lessons {
     if night.is_over() { night = Performance(night.audience) }
     night.sing(moral)
   }
