@@ -60,17 +60,25 @@ pub fn Performance.sing(edit self, moral: Refrain) {
   if next is some(scene) { @acts.push(Act(scene, @audience)) }
 }
 
-// Plays a saved list of morals to a new audience, over as many nights as it takes.
-pub fn resume(lessons: [Refrain]) -> Performance {
-  claim result.audience.lessons == lessons
+// All that it takes to find a night again. The lessons alone aren't enough, since they're the same
+// at one night's finale and in the first scene of the next.
+pub data Bookmark { lessons: List<Refrain> = [], is_new_night: Bool = true }
+
+pub fn Performance.bookmark(self) -> Bookmark {
+  Bookmark { lessons: @audience.lessons, is_new_night: @morals.is_empty() }
+}
+
+// Plays the lessons again to a new audience, over as many nights as it takes.
+pub fn resume(bookmark: Bookmark) -> Performance {
+  claim result.audience.lessons == bookmark.lessons
 
   var night = Performance(Audience())
-  for moral in lessons {
+  for moral in bookmark.lessons {
     if night.is_over() { night = Performance(night.audience) }
     night.sing(moral)
   }
 
-  night
+  if bookmark.is_new_night and night.is_over() { Performance(night.audience) } else { night }
 }
 
 // The spec's first rule, in one piece.

@@ -1,5 +1,5 @@
 import test_tabs { css, open_blank_tab }
-import ./playing { Ears, open_play, play }
+import ./playing { Ears, hear_decision, open_play, play }
 import ./sound/speakers { Speakers }
 
 with test_tabs, Speakers = Ears {}
@@ -25,6 +25,40 @@ test "a reload finds the finale, or the second night" {
   tab.reload()
   tab.click("Carry on with scene 2")
   expect tab.has_text("Sing Show mercy", "100 can't stop singing it")
+}
+
+test "a reload in the first scene of a second night stays in that night" {
+  tab = open_play()
+  play(tab, [:mercy; 7])
+  tab.click("Same audience, next night")
+  hear_decision(tab)
+  tab.reload()
+  expect tab.texts(css("#go-on")) == ["Raise the curtain"] and tab.is_visible(css(".returning"))
+  tab.click("Raise the curtain")
+  expect tab.texts(css("hgroup > *")) == ["Scene 1 of 7", "The Feast"]
+  expect tab.has_text("Sing Show mercy", "100 can't stop singing it")
+
+  // The second night has a finale of its own to go back to.
+  play(tab, [:mercy; 7])
+  tab.reload()
+  expect tab.texts(css("#go-on")) == ["Back to the finale"]
+}
+
+test "a save that doesn't say whether a night is new still finds its place" {
+  (count, label) =
+    each((2, "Carry on with scene 3"), (7, "Back to the finale"), (8, "Carry on with scene 2"))
+  lessons = List.filled(count, `"mercy"`).join(",")
+  tab = open_blank_tab()
+  tab.store(:local, "playhouse", `{"lessons":[` + lessons + `],"endings":[],"is_muted":false}`)
+  tab.visit("/")
+  expect tab.texts(css("#go-on")) == [label]
+}
+
+test "a save that's been edited can't start a new night in the middle of one" {
+  tab = open_blank_tab()
+  tab.store(:local, "playhouse", `{"lessons":["pride"],"is_new_night":true}`)
+  tab.visit("/")
+  expect tab.texts(css("#go-on")) == ["Carry on with scene 2"]
 }
 
 test "an ending is listed once it's been reached, and only once" {

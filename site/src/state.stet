@@ -2,19 +2,27 @@
 import json { Json }
 import storage
 import ./audience { Audience }
-import ./performance { Performance }
+import ./performance { Bookmark, Performance }
 import ./refrain { Refrain }
 import ./script/ending { Ending }
 import ./show { Show }
 
 // Only the morals are saved, and the rest is played again from them. So a save that's been edited
 // by hand still can't give the audience a song that it wasn't taught.
-data Saved { lessons: List<Refrain> = [], endings: List<Ending> = [], is_muted: Bool = false }
+data Saved {
+  lessons: List<Refrain> = [],
+  is_new_night: Bool = false,
+  endings: List<Ending> = [],
+  is_muted: Bool = false,
+}
+
 Saved is Json
+
+fn Saved.bookmark(self) -> Bookmark { Bookmark { lessons: @lessons, is_new_night: @is_new_night } }
 
 live saved = storage.slot("playhouse", Saved {})
 
-pub var show = Show(performance.resume(@saved.value.lessons))
+pub var show = Show(performance.resume(@saved.value.bookmark()))
 pub live endings_seen = @saved.value.endings
 pub live is_muted = @saved.value.is_muted
 
@@ -45,9 +53,11 @@ fn begin(take audience: Audience) {
 
 fn save() {
   night = @show.night
+  bookmark = night.bookmark()
   reached = if night.is_over() { night.ending() } else { none }
   @saved.change(it => {
-    it.lessons = night.audience.lessons
+    it.lessons = bookmark.lessons
+    it.is_new_night = bookmark.is_new_night
     if reached is some(ending) and not it.endings.has(ending) { it.endings.push(ending) }
   })
 }
