@@ -15,6 +15,9 @@ pub type Act {
   // The audience sings only what it has been taught.
   claim every song in @songs { @audience.lessons.has(song.cue.refrain) }
   claim if @late_song is some(refrain) { @audience.lessons.has(refrain) }
+  // Nor does it sing what everyone has forgotten.
+  claim every song in @songs { @audience.voices(song.cue.refrain) > 0 }
+  claim if @late_song is some(refrain) { @audience.voices(refrain) > 0 }
   // The decision follows from the scene and the songs before it, and from nothing else.
   claim @is_swayed == sways(@scene, @songs)
 
@@ -50,7 +53,9 @@ pub fn Act.choice(self) -> read Choice {
 
 // Every refrain that the audience sang in this scene, in time or not.
 pub fn Act.sung(self) -> List<Refrain> {
-  claim every refrain in result { @audience.lessons.has(refrain) }
+  claim every refrain in result {
+    @audience.lessons.has(refrain) and @audience.voices(refrain) > 0
+  }
 
   var sung = @songs.map(song => song.cue.refrain)
   if @late_song is some(refrain) { sung.push(refrain) }

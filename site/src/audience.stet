@@ -1,6 +1,7 @@
 // How the audience learns refrains, forgets them, and chooses what to sing.
+// The claims write out README.md's numbers, so that they check the constants too.
 import ./refrain { Refrain }
-import ./scene { Cue }
+import ./scene { Cue, Fit }
 
 pub const seats = 100
 
@@ -23,7 +24,20 @@ pub type Voices = Int where 0 <= it <= seats
 pub data Song { cue: Cue, voices: Voices }
 
 // This is both how much the audience wants to sing it and how hard it pushes whoever hears it.
-pub fn Song.urge(self) -> Int { @voices * @cue.fit.strength }
+pub fn Song.urge(self) -> Int {
+  claim result == weight(@voices, @cue.fit)
+
+  @voices * @cue.fit.strength
+}
+
+// What a refrain weighs, when this many people know it and it fits a scene this well.
+pub spec fn weight(voices: Int, fit: Fit) -> Int {
+  match fit {
+    :loose => voices
+    :fair => voices * 2
+    :perfect => voices * 3
+  }
+}
 
 // `lessons` has every moral that the chorus has sung to these people, in order.
 pub type Audience { pub readonly lessons: List<Refrain>, knowers: Map<Refrain, Voices> }
@@ -32,6 +46,7 @@ pub type Audience { pub readonly lessons: List<Refrain>, knowers: Map<Refrain, V
 
 pub fn Audience.new() -> Audience {
   claim result.lessons.is_empty()
+  claim every refrain: Refrain { result.voices(refrain) == 0 }
 
   Audience { lessons: [], knowers: Map() }
 }
@@ -42,6 +57,7 @@ pub fn Audience.voices(self, refrain: Refrain) -> Voices { @knowers.get(refrain)
 pub fn Audience.survivors(self) -> List<Refrain> {
   claim every refrain: Refrain { result.has(refrain) == (@voices(refrain) > 0) }
   claim every refrain in result { @lessons.has(refrain) }
+  claim result.all_distinct(refrain => refrain)
 
   Refrain.all.filter(refrain => @voices(refrain) > 0)
 }
@@ -51,37 +67,95 @@ pub fn Audience.survivors(self) -> List<Refrain> {
 pub fn Audience.choose(self, cues: [Cue]) -> List<Song> {
   claim every song in result { @lessons.has(song.cue.refrain) }
   claim every song in result {
-    cues.has(song.cue) and song.voices == @voices(song.cue.refrain) and song.urge() >= least_urge
+    cues.has(song.cue) and song.voices == @voices(song.cue.refrain) and song.urge() >= 75
   }
 
-  claim result.size <= most_songs
+  claim result.size <= 2
 
   // A refrain that they have the urge for is only ever left out for two that are as strong.
   claim every cue in cues {
     spec wanted = Song { cue, voices: @voices(cue.refrain) }
-    wanted.urge() < least_urge
+    wanted.urge() < 75
       or result.has(wanted)
-      or (result.size == most_songs and result.all(song => song.urge() >= wanted.urge()))
+      or (result.size == 2 and result.all(song => song.urge() >= wanted.urge()))
+  }
+
+  claim if result.size == 2 { result[0].urge() >= result[1].urge() }
+
+  // A refrain with one cue is sung once, so it can't weigh on a character twice.
+  claim if cues.all_distinct(cue => cue.refrain) { result.all_distinct(song => song.cue.refrain) }
+
+  // Of two that weigh the same, the one with the later cue is only sung second to the other.
+  claim if cues.all_distinct(cue => cue.refrain) {
+    every cue in cues {
+      spec wanted = Song { cue, voices: @voices(cue.refrain) }
+      every song in result {
+        not wins_tie(cues, wanted, song) or (result[0] == wanted and result.size == 2)
+      }
+    }
   }
 
   var songs = cues.map(cue => Song { cue, voices: @voices(cue.refrain) })
+  prove if cues.all_distinct(cue => cue.refrain) { is_in_cue_order(cues, songs) }
   songs.retain(song => song.urge() >= least_urge)
+  prove if cues.all_distinct(cue => cue.refrain) { is_in_cue_order(cues, songs) }
   songs.sort_by(song => -song.urge())
+  prove if cues.all_distinct(cue => cue.refrain) {
+    every j in 0..songs.size {
+      every i in 0..j { not wins_tie(cues, songs[j], songs[i]) }
+    }
+  }
+
   songs.truncate(most_songs)
   songs
 }
 
+spec fn wins_tie(cues: [Cue], song: Song, other: Song) -> Bool {
+  song.urge() == other.urge() and place(cues, song) < place(cues, other)
+}
+
+spec fn place(cues: [Cue], song: Song) -> Int { cues.find(song.cue) else cues.size }
+
+spec fn is_in_cue_order(cues: [Cue], songs: [Song]) -> Bool {
+  every j in 0..songs.size {
+    every i in 0..j { place(cues, songs[i]) < place(cues, songs[j]) }
+  }
+}
+
+// How many people know each refrain after a scene, given how many knew it before.
+pub spec fn is_after_scene(
+  after: Audience,
+  before: Audience,
+  sung: [Refrain],
+  moral: Refrain,
+  is_apt: Bool,
+) -> Bool {
+  after.lessons == before.lessons + [moral] and every refrain: Refrain {
+    taught = if refrain != moral { 0 } else if is_apt { 35 } else { 25 }
+    joined = if sung.has(refrain) { 10 } else { 0 }
+    if taught + joined > 0 {
+      after.voices(refrain) == min(before.voices(refrain) + taught + joined, 100)
+    } else {
+      after.voices(refrain) == max(before.voices(refrain) - 5, 0)
+    }
+  }
+}
+
 // Brings the audience to the end of a scene in which it sang `sung`, and the chorus sang `moral`.
 pub fn Audience.hear(edit self, sung: [Refrain], moral: Refrain, is_apt: Bool) {
-  claim @lessons == old @lessons + [moral]
-  claim @voices(moral) >= min(old @voices(moral) + lesson, seats)
+  proved require every refrain in sung { @voices(refrain) > 0 }
+  claim is_after_scene(self, old self, sung, moral, is_apt)
+
+  // The chorus is never wasting its breath, and no one scene wins over half of the house.
+  claim @voices(moral) >= min(old @voices(moral) + 25, 100)
+  claim every refrain: Refrain { @voices(refrain) - old @voices(refrain) < 50 }
 
   // Only singing spreads a refrain, and a refrain that's sung loses nobody.
   claim every refrain: Refrain {
     if refrain == moral or sung.has(refrain) {
       @voices(refrain) >= old @voices(refrain)
     } else {
-      @voices(refrain) == max(old @voices(refrain) - forgetters, 0)
+      @voices(refrain) == max(old @voices(refrain) - 5, 0)
     }
   }
 

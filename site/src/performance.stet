@@ -18,6 +18,7 @@ pub type Performance {
   claim @audience.lessons == @earlier + @morals
   // Each scene is played to people who have heard just the morals that came before it.
   claim every i, act in @acts { act.audience.lessons == @earlier + @morals[..i] }
+  claim if @morals.size < @acts.size { identical(@acts[@morals.size].audience, @audience) }
 
 pub fn Performance.new(take audience: Audience) -> Performance {
   claim result.earlier == audience.lessons and result.morals.is_empty()
