@@ -1,6 +1,6 @@
 // One night's performance, from the first scene to the last moral.
 import ./act { Act }
-import ./audience { Audience }
+import ./audience { Audience, is_after_scene }
 import ./refrain { Refrain }
 import ./scene { Deed, Scene }
 import ./script/ending { Ending, ending_after }
@@ -19,9 +19,17 @@ pub type Performance {
   // Each scene is played to people who have heard just the morals that came before it.
   claim every i, act in @acts { act.audience.lessons == @earlier + @morals[..i] }
   claim if @morals.size < @acts.size { identical(@acts[@morals.size].audience, @audience) }
+  // Each scene follows from the deeds before it, and the play goes on until one of them ends it.
+  claim every i, act in @acts { act.scene == plot.scene_after(@acts[..i].map(deed_of)) }
+  claim every i in 0..@morals.size {
+    (ending_after(deed_of(@acts[i])) is none) == (i + 1 < @acts.size)
+  }
+
+spec fn deed_of(act: Act) -> Deed { act.choice().deed }
 
 pub fn Performance.new(take audience: Audience) -> Performance {
   claim result.earlier == audience.lessons and result.morals.is_empty()
+  claim identical(result.audience, audience)
 
   first = Act(plot.scene_after([]), audience)
   Performance { earlier: audience.lessons, morals: [], acts: [first], audience }
@@ -51,6 +59,12 @@ pub fn Performance.sing(edit self, moral: Refrain) {
 
   claim @acts.size >= old @acts.size and @earlier == old @earlier
   claim if old @is_over() { identical(self, old self) } else { @morals == old @morals + [moral] }
+
+  // The audience hears just what was sung in this scene: its own songs, and this moral.
+  spec heard = (old @acts)[old @acts.size - 1]
+  claim if not old @is_over() {
+    is_after_scene(@audience, old @audience, heard.sung(), moral, heard.choice().moral == moral)
+  }
 
   if @is_over() { return }
   latest = @acts[@acts.size - 1]
@@ -86,6 +100,12 @@ pub fn resume(bookmark: Bookmark) -> Performance {
 pub proof fn sings_only_what_was_taught(night: Performance, i: Size, refrain: Refrain) {
   require i < night.acts.size and night.acts[i].sung().has(refrain)
   claim night.earlier.has(refrain) or night.morals[..i].has(refrain)
+}
+
+// No refrain is sung twice in a scene, so none can weigh twice on a character.
+pub proof fn sings_each_refrain_once(night: Performance, i: Size) {
+  require i < night.acts.size
+  claim night.acts[i].sung().all_distinct(refrain => refrain)
 }
 
 // How the play ends if nobody ever sings.

@@ -1,4 +1,5 @@
 // Which scene follows from what has been done.
+import ../audience { weight }
 import ../scene { Deed, Scene }
 import ./exile
 import ./quarrel
@@ -8,6 +9,14 @@ import ./reckoning
 pub const full_length = 7
 
 pub fn scene_after(deeds: [Deed]) -> Scene {
+  // Every scene is a real choice, in which a refrain has at most one cue, for one of its sides.
+  spec sides = [result.leaning.deed, result.other.deed]
+  claim sides[0] != sides[1] and result.cues.all(cue => sides.has(cue.toward))
+  claim result.cues.all_distinct(cue => cue.refrain)
+
+  // There's always a refrain that outweighs the character's resolve, if half of the house sings it.
+  claim result.cues.any(cue => cue.toward == sides[1] and weight(50, cue.fit) > result.resolve)
+
   has_sworn = deeds.has(:swear)
   match deeds.size {
     0 => quarrel.feast()
