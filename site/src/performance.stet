@@ -86,14 +86,40 @@ pub fn Performance.bookmark(self) -> Bookmark {
 // Plays the lessons again to a new audience, over as many nights as it takes.
 pub fn resume(bookmark: Bookmark) -> Performance {
   claim result.audience.lessons == bookmark.lessons
+  claim identical(result, night_at(bookmark))
 
   var night = Performance(Audience())
-  for moral in bookmark.lessons {
-    if night.is_over() { night = Performance(night.audience) }
-    night.sing(moral)
+  for i, moral in bookmark.lessons {
+    invariant identical(night, replayed(bookmark.lessons[..i]))
+
+    night = after_moral(unfinished(night), moral)
   }
 
-  if bookmark.is_new_night and night.is_over() { Performance(night.audience) } else { night }
+  if bookmark.is_new_night { unfinished(night) } else { night }
+}
+
+// This night, or if it's over, the same audience's next one.
+fn unfinished(take night: Performance) -> Performance {
+  if night.is_over() { Performance(night.audience) } else { night }
+}
+
+fn after_moral(take night: Performance, moral: Refrain) -> Performance {
+  night.sing(moral)
+  night
+}
+
+// The night that a bookmark stands for, defined a moral at a time.
+pub spec fn night_at(bookmark: Bookmark) -> Performance {
+  if bookmark.is_new_night {
+    unfinished(replayed(bookmark.lessons))
+  } else {
+    replayed(bookmark.lessons)
+  }
+}
+
+spec fn replayed(lessons: [Refrain]) -> Performance {
+  latest = lessons.last() else return Performance(Audience())
+  after_moral(unfinished(replayed(lessons[..lessons.size - 1])), latest)
 }
 
 // The spec's first rule, in one piece.

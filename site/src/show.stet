@@ -1,6 +1,6 @@
 // A performance as the player sees it, a beat at a time.
 import ./act { Act }
-import ./performance { Performance }
+import ./performance { Bookmark, Performance, night_at }
 import ./refrain { Refrain }
 
 // Each scene goes from `opening` to `moral`, and leaves out `songs` if the audience has none.
@@ -10,8 +10,14 @@ pub type Show { pub readonly night: Performance, pub readonly beat: Beat }
   claim if @beat == :moral { not @night.morals.is_empty() }
   claim if @beat is :opening | :songs | :decision { not @night.is_over() }
   claim if @beat == :finale { @night.is_over() }
+  // Whatever the player has done, a bookmark finds this very night again.
+  claim identical(night_at(@night.bookmark()), @night)
 
-pub fn Show.new(take night: Performance) -> Show { Show { night, beat: :lobby } }
+pub fn Show.new(bookmark: Bookmark) -> Show {
+  claim result.beat == :lobby and identical(result.night, performance.resume(bookmark))
+
+  Show { night: performance.resume(bookmark), beat: :lobby }
+}
 
 // Scenes are numbered from 1. During a moral, the next scene has been worked out but isn't shown.
 pub fn Show.scene_number(self) -> Int {
@@ -55,4 +61,24 @@ pub fn Show.sing(edit self, moral: Refrain) {
   if @beat != :decision { return }
   @night.sing(moral)
   @beat = :moral
+}
+
+// After the finale, the same people come back for another night.
+pub fn Show.play_again(edit self) {
+  claim if old @beat == :finale {
+    @beat == :opening
+      and @night.morals.is_empty()
+      and identical(@night.audience, old @night.audience)
+  } else {
+    identical(self, old self)
+  }
+
+  if @beat != :finale { return }
+  @night = Performance(@night.audience)
+  @beat = :opening
+}
+
+// A show that's opened at another's bookmark has the same night, with the same scenes and audience.
+pub proof fn reload_finds_the_same_night(show: Show) {
+  claim identical(Show(show.night.bookmark()).night, show.night)
 }

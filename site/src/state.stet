@@ -1,8 +1,7 @@
 // All that the page knows, and the moves that change it.
 import json { Json }
 import storage
-import ./audience { Audience }
-import ./performance { Bookmark, Performance }
+import ./performance { Bookmark }
 import ./refrain { Refrain }
 import ./script/ending { Ending }
 import ./show { Show }
@@ -22,7 +21,7 @@ fn Saved.bookmark(self) -> Bookmark { Bookmark { lessons: @lessons, is_new_night
 
 live saved = storage.slot("playhouse", Saved {})
 
-pub var show = Show(performance.resume(@saved.value.bookmark()))
+pub var show = Show(@saved.value.bookmark())
 pub live endings_seen = @saved.value.endings
 pub live is_muted = @saved.value.is_muted
 
@@ -38,18 +37,20 @@ pub fn sing(moral: Refrain) {
   Window.focus("go-on")
 }
 
-pub fn play_to_new_audience() { begin(Audience()) }
-
-pub fn play_to_same_audience() { begin(@show.night.audience) }
-
-pub fn toggle_sound() { @saved.change(it => it.is_muted = not it.is_muted) }
-
-fn begin(take audience: Audience) {
-  @show = Show(Performance(audience))
+pub fn play_to_new_audience() {
+  @show = Show(Bookmark {})
   @show.advance()
   save()
   Window.focus("go-on")
 }
+
+pub fn play_to_same_audience() {
+  @show.play_again()
+  save()
+  Window.focus("go-on")
+}
+
+pub fn toggle_sound() { @saved.change(it => it.is_muted = not it.is_muted) }
 
 fn save() {
   night = @show.night
