@@ -19,6 +19,7 @@ pub type Performance {
   // Each scene is played to people who have heard just the morals that came before it.
   claim every i, act in @acts { act.audience.lessons == @earlier + @morals[..i] }
   claim if @morals.size < @acts.size { identical(@acts[@morals.size].audience, @audience) }
+  claim if @morals.last() is some(moral) { @audience.voices(moral) >= 25 }
   // Each scene follows from the deeds before it, and the play goes on until one of them ends it.
   claim every i, act in @acts { act.scene == plot.scene_after(@acts[..i].map(deed_of)) }
   claim every i in 0..@morals.size {
@@ -103,7 +104,7 @@ fn unfinished(take night: Performance) -> Performance {
   if night.is_over() { Performance(night.audience) } else { night }
 }
 
-fn after_moral(take night: Performance, moral: Refrain) -> Performance {
+pub fn after_moral(take night: Performance, moral: Refrain) -> Performance {
   night.sing(moral)
   night
 }

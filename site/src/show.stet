@@ -1,6 +1,6 @@
 // A performance as the player sees it, a beat at a time.
 import ./act { Act }
-import ./performance { Bookmark, Performance, night_at }
+import ./performance { Bookmark, Performance, after_moral, night_at }
 import ./refrain { Refrain }
 
 // Each scene goes from `opening` to `moral`, and leaves out `songs` if the audience has none.
@@ -10,6 +10,7 @@ pub type Show { pub readonly night: Performance, pub readonly beat: Beat }
   claim if @beat == :moral { not @night.morals.is_empty() }
   claim if @beat is :opening | :songs | :decision { not @night.is_over() }
   claim if @beat == :finale { @night.is_over() }
+  claim if @beat == :songs { not @night.acts[@night.acts.size - 1].songs.is_empty() }
   // Whatever the player has done, a bookmark finds this very night again.
   claim identical(night_at(@night.bookmark()), @night)
 
@@ -24,7 +25,16 @@ pub fn Show.scene_number(self) -> Int {
   if @beat == :moral { @night.morals.size } else { @night.acts.size }
 }
 
-pub fn Show.act(self) -> read Act { @night.acts[@scene_number() - 1] }
+pub fn Show.act(self) -> read Act {
+  // It's the scene that's waiting for its moral, or else the one that has just had it.
+  claim if @beat == :moral or @night.is_over() {
+    identical(result, @night.acts[@night.morals.size - 1])
+  } else {
+    identical(result, @night.acts[@night.morals.size])
+  }
+
+  @night.acts[@scene_number() - 1]
+}
 
 pub fn Show.has_heard_songs(self) -> Bool { @beat is not :lobby | :opening }
 
@@ -42,6 +52,14 @@ pub fn Show.advance(edit self) {
     old @beat == :songs or @act().songs.is_empty()
   }
 
+  // The play never stalls or goes back, and no scene's opening or decision is skipped.
+  claim match old @beat {
+    :lobby | :moral => @beat == if @night.is_over() { Beat.finale } else { Beat.opening }
+    :opening => @beat is :songs | :decision
+    :songs => @beat == :decision
+    :decision | :finale => @beat == old @beat
+  }
+
   @beat = match @beat {
     :lobby | :moral => if @night.is_over() { :finale } else { :opening }
     :opening => if @act().songs.is_empty() { :decision } else { :songs }
@@ -57,6 +75,8 @@ pub fn Show.sing(edit self, moral: Refrain) {
   } else {
     identical(self, old self)
   }
+
+  claim if old @beat == :decision { identical(@night, after_moral(old @night, moral)) }
 
   if @beat != :decision { return }
   @night.sing(moral)
