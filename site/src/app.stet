@@ -1,6 +1,7 @@
 // The page's frame.
 import widgets/shortcuts
 import ./keys
+import ./sound/mix
 import ./sound/speakers { Speakers, WebAudio }
 import ./state
 import ./theater/theater { Theater }
@@ -12,6 +13,11 @@ import ./views/scene_page { ScenePage }
 import ./views/songbook { Songbook }
 
 with Speakers = WebAudio {}
+
+// The speakers are only ever given the sounds of a show's score.
+claim before Speakers.play(sounds) {
+  any mix.sounds_for(_) returned made { identical(made, sounds) }
+}
 
 // Keeps the newest lines of the play in sight.
 task follow_along {

@@ -50,6 +50,7 @@ pub fn rounds_for(show: Show) -> List<Round> {
     })
   }
 
+  claim result.size <= 6
   claim if show.beat is :lobby | :opening { result.is_empty() }
   claim if show.beat == :finale { result == finale(show.night.audience) }
 

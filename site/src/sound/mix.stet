@@ -1,7 +1,7 @@
 // Turns a beat of the show into the sounds to play, and says when and how loudly.
 import ../music
 import ../refrain { Refrain }
-import ../score { Part }
+import ../score { Part, Round }
 import ../show { Show }
 import ./band
 import ./choir { Choir }
@@ -27,14 +27,29 @@ pub fn slow_clips() -> List<Clip> {
 }
 
 pub fn sounds_for(show: Show) -> List<Sound> {
+  // The songs that are played are just those of the score, each when its round begins.
+  claim identical(songs_in(result), songs_due(score.rounds_for(show)))
+
+  // None of the sounds is too faint to hear, or louder than it was made.
+  claim every sound in result { 0.15 <= sound.volume <= 1.0 }
+
   rounds = score.rounds_for(show)
   var sounds = List<Sound>()
   for i, round in rounds {
+    invariant identical(songs_in(sounds), songs_due(rounds[..i]))
+
     at = music.seconds(i * music.eighths_in_round)
 
     // A singer starts a consonant early, so that the vowel lands on the beat with the lyre.
     sounds.push(Sound { clip: :ground, at: at + mouth.consonant_seconds, volume: 0.3 })
-    for part in round.parts { sounds.push(voice(part, at)) }
+    for j, part in round.parts {
+      invariant identical(
+        songs_in(sounds),
+        songs_due(rounds[..i]) + round.parts[..j].map(it => (clip_of(it), at)),
+      )
+
+      sounds.push(voice(part, at))
+    }
   }
 
   end = music.seconds(rounds.size * music.eighths_in_round)
@@ -49,8 +64,29 @@ pub fn sounds_for(show: Show) -> List<Sound> {
   sounds
 }
 
+spec fn songs_in(sounds: [Sound]) -> [(Clip, F64)] {
+  sounds.filter(sound => sound.clip is :song(_, _)).map(sound => (sound.clip, sound.at))
+}
+
+// A round lasts 7,680 ms, and the longest finale has six.
+spec fn songs_due(rounds: [Round]) -> [(Clip, F64)] {
+  require rounds.size <= 6
+
+  latest = rounds.last() else return []
+  earlier = rounds[..rounds.size - 1]
+  start = F64(earlier.size * 7680) / 1000.0
+  songs_due(earlier) + latest.parts.map(part => (clip_of(part), start))
+}
+
+spec fn clip_of(part: Part) -> Clip {
+  :song(part.refrain, if part.singers == :chorus { :trained } else { :crowd })
+}
+
 // More people are louder, and each refrain is heard from the part of the house that it began in.
 fn voice(part: Part, at: F64) -> Sound {
+  claim result.clip == clip_of(part) and identical(result.at, at)
+  claim 0.15 <= result.volume <= 1.0
+
   match part.singers {
     :chorus => Sound { clip: :song(part.refrain, :trained), at, volume: 0.7 }
     :audience(voices) => Sound {
