@@ -29,6 +29,29 @@ test "the chorus and the audience both sing every note of the written melody" {
   }
 }
 
+// How much of a stretch of sound is between two frequencies, in hertz.
+fn energy(samples: [F32], low: Int, high: Int) -> F64 {
+  var total = 0.0
+  for hertz in low..high by 20 {
+    var filter = Resonator {}
+    filter.tune(F64(hertz), 40.0)
+    for sample in samples { total += filter.next(F64(sample)).pow(2.0) }
+  }
+
+  total
+}
+
+test "a held syllable sounds bright just when its vowel is made at the front of the mouth" {
+  refrain = each(Refrain.all)
+  samples = sing(refrain, each(Choir.all))
+  for note in refrain.notes().filter(it => it.eighths >= 2) {
+    from = music.seconds(note.start) + 0.15
+    heard = samples[samples_in(from)..samples_in(from + 0.18)]
+    is_bright = energy(heard, 1900, 2700) > energy(heard, 800, 1400)
+    expect is_bright == (note.vowel is :see | :sit | :day | :bed)
+  }
+}
+
 test "a song never clips, starts and ends in silence, and is about as loud as the others" {
   samples = sing(each(Refrain.all), each(Choir.all)).map(sample => F64(sample))
   expect samples.all(sample => sample.abs() < 0.91)
