@@ -1,0 +1,152 @@
+#!/usr/bin/env python3
+"""Plays the built page in Chromium, records what reaches the speakers, and says who sang what."""
+import json
+import os
+import pathlib
+import sys
+
+sys.dont_write_bytecode = True
+from support import chromium, ear
+
+RECORDER = (pathlib.Path(__file__).parent / "support/recorder.js").read_text()
+ROUND = 7.68
+KEYS = {"pride": "1", "oath": "2", "patience": "3", "mercy": "4", "truth": "5", "blood": "6"}
+
+# A song that five people sing measures about 0.3. The lyre can pass for one of up to 0.06.
+AUDIBLE = 0.15
+SILENT = 0.001
+
+# This is finale.tests' proud night, whose audience is worked out there. Each scene has what the
+# audience sings before the decision, what it sings too late, and the chorus's moral.
+NIGHT = [
+    ([], [], "pride"),
+    (["pride"], [], "pride"),
+    ([], [], "oath"),
+    ([], [], "truth"),
+    (["pride"], [], "patience"),
+    (["pride"], [], "blood"),
+    (["pride", "patience"], ["blood"], "mercy"),
+]
+FINALE = ["oath", "truth", "mercy", "blood", "patience", "pride"]
+
+
+class Session:
+    """One visit to the page. The tape stands still between steps, so slowness changes nothing."""
+
+    def __init__(self, tab, seconds, saved, setup=""):
+        self.tab, self.now = tab, 0
+        save = f"localStorage.playhouse = {json.dumps(json.dumps(saved))}"
+        tab.load(f"const TAPE_SECONDS = {seconds}; {save}; {setup}; {RECORDER}")
+
+    def listen(self, seconds):
+        """Returns when the listening began."""
+        start, self.now = self.now, self.tab.run(f"recorder.advance({seconds})")
+        return start
+
+    def press(self, key, seconds):
+        self.tab.press(key)
+        return self.listen(seconds)
+
+    def go_on(self, seconds):
+        return self.press("ArrowRight", seconds)
+
+    def click(self, label, seconds):
+        self.tab.click(label)
+        return self.listen(seconds)
+
+    def finish(self):
+        return ear.Tape(self.tab.run(f"recorder.finish({ear.RATE})"))
+
+
+def expect_songs(tape, start, seconds, refrains, skip=0):
+    """Checks that just these refrains are sung from `start`, and returns them in the same order."""
+    heard = [song for song in tape.levels(start, seconds, skip) if song.level > AUDIBLE]
+    names = [song.refrain for song in heard]
+    assert sorted(names) == sorted(refrains), f"at {start:.2f} s, heard {names}, not {refrains}"
+    return [heard[names.index(refrain)] for refrain in refrains]
+
+
+def a_whole_night_is_heard_as_it_is_scored(tab):
+    session = Session(tab, 150, {})
+    beats = []
+    for songs, late, moral in NIGHT:
+        beats.append((session.go_on(1.5), 1.5, "audience", []))
+
+        # By now there's a strum, and the lyre's round and 12 songs are made in the background.
+        tab.wait_until("recorder.clips.length >= 14")
+        if songs:
+            beats.append((session.go_on(4), 4, "audience", songs))
+        beats.append((session.go_on(4), 4, "audience", late))
+        beats.append((session.press(KEYS[moral], 4), 4, "chorus", [moral]))
+    finale = session.go_on(7 * ROUND)
+    tape = session.finish()
+
+    made = sorted(song.refrain for song in tape.songs)
+    assert made == sorted(list(KEYS) * 2), f"each refrain should have two choirs, but found {made}"
+    tape.find_lag(beats[2][0], "pride")
+
+    heard = {"chorus": [], "audience": []}
+    for start, seconds, singers, refrains in beats:
+        assert tape.peak(start + 0.6, 0.5) > 0.01, f"at {start:.2f} s, the page is silent"
+        heard[singers] += expect_songs(tape, start, seconds, refrains)
+
+    for count in range(1, 7):
+        parts = expect_songs(tape, finale + (count - 1) * ROUND, ROUND, FINALE[:count])
+        heard["audience"] += parts
+
+    oath, _, _, blood, _, pride = parts
+    assert pride.level > 2 * oath.level, "90 people should be far louder than 5"
+    assert oath.left > 2 * oath.right and blood.right > 2 * blood.left, "each has its own side"
+    for song in heard["audience"]:
+        is_chorus = any(song.samples is taught.samples for taught in heard["chorus"])
+        assert not is_chorus, f"the audience sings {song.refrain} in the chorus's voices"
+
+    expect_songs(tape, finale + 6 * ROUND, ROUND, [])
+    assert tape.peak(finale + 6 * ROUND + 1.5, 0.5) > 0.01, "the last chord should still ring"
+    assert tape.peak(finale + 7 * ROUND - 1, 1) < SILENT, "the finale should end"
+    assert tape.peak(0, session.now) < 1, "the sound clips"
+
+
+def muting_and_going_on_silence_a_song(tab):
+    # With a worker that never answers, each song has to be made at the moment that it's wanted.
+    stalled = "window.Worker = class extends EventTarget { postMessage() {} terminate() {} }"
+    session = Session(tab, 20, {"lessons": ["truth", "oath"], "is_muted": True}, stalled)
+    session.go_on(1)
+    songs = session.go_on(2)
+    session.press("m", 3)
+    muted = session.press("m", 1)
+    session.press("m", 0.1)
+    session.go_on(1)
+    moral = session.press(KEYS["mercy"], 2)
+    session.go_on(5)
+    tape = session.finish()
+
+    assert tape.peak(0, songs + 2) == 0, "a page that was left muted should open muted"
+    assert tape.peak(muted + 0.3, 0.7) < SILENT, "muting should silence it"
+    tape.find_lag(moral, "mercy")
+    expect_songs(tape, songs, 5, ["truth", "oath"], skip=2.3)
+    expect_songs(tape, moral, 2, ["mercy"])
+    expect_songs(tape, moral, 7, [], skip=3)
+
+
+def a_new_audience_hears_no_more_of_the_finale(tab):
+    session = Session(tab, 40, {"lessons": [moral for _, _, moral in NIGHT]})
+    first = session.go_on(3)
+    again = session.click("Hear the finale again", 3)
+    left = session.click("New audience", 3 * ROUND)
+    tape = session.finish()
+
+    tape.find_lag(first, "oath")
+    expect_songs(tape, again, 3, ["oath"])
+    expect_songs(tape, first, 6, [], skip=4)
+    assert tape.peak(left + 7, 3 * ROUND - 7) < SILENT, "the later rounds should never start"
+
+
+with chromium.open_tab(os.environ["SITE"]) as tab:
+    for check in [
+        a_whole_night_is_heard_as_it_is_scored,
+        muting_and_going_on_silence_a_song,
+        a_new_audience_hears_no_more_of_the_finale,
+    ]:
+        check(tab)
+        print("passed:", check.__name__.replace("_", " "))
