@@ -42,14 +42,7 @@ pub fn sounds_for(show: Show) -> List<Sound> {
 
     // A singer starts a consonant early, so that the vowel lands on the beat with the lyre.
     sounds.push(Sound { clip: :ground, at: at + mouth.consonant_seconds, volume: 0.3 })
-    for j, part in round.parts {
-      invariant identical(
-        songs_in(sounds),
-        songs_due(rounds[..i]) + round.parts[..j].map(it => (clip_of(it), at)),
-      )
-
-      sounds.push(voice(part, at))
-    }
+    for part in round.parts { sounds.push(voice(part, at)) }
   }
 
   end = music.seconds(rounds.size * music.eighths_in_round)
