@@ -3,6 +3,7 @@ import widgets/shortcuts
 import ./keys
 import ./sound/mix
 import ./sound/speakers { Speakers, WebAudio }
+import ./sound/web_audio
 import ./state
 import ./theater/theater { Theater }
 import ./views/finale { Finale }
@@ -18,6 +19,8 @@ with Speakers = WebAudio {}
 claim before Speakers.play(sounds) {
   any mix.sounds_for(_) returned made { identical(made, sounds) }
 }
+
+claim never uses web_audio.play except [Speakers.play]
 
 // Keeps the newest lines of the play in sight.
 task follow_along {
