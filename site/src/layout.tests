@@ -1,0 +1,45 @@
+// Tests of what's in sight, in windows of different sizes. They run in Chromium.
+import test_tabs { BoundingBox, BrowserTab, css, open_blank_tab, wait }
+import ./playing { Ears, hear_decision }
+import ./refrain { Refrain }
+import ./sound/speakers { Speakers }
+
+with test_tabs, Speakers = Ears {}
+
+// All six refrains survive this night.
+const full_night: List<Refrain> = [:pride, :pride, :oath, :truth, :patience, :blood, :mercy]
+
+// Opens the play in a window of this size, and goes to whatever follows these morals.
+fn open_after(morals: [Refrain], width: Int, height: Int) -> BrowserTab {
+  lessons = morals.map(it => "\"{it.name}\"").join(",")
+  tab = open_blank_tab()
+  tab.resize(width, height)
+  tab.set_frame_rate(2)
+  tab.store(:local, "playhouse", `{"lessons":[` + lessons + `]}`)
+  tab.visit("/")
+  tab.click(css("#go-on"))
+  wait(1s)
+  tab
+}
+
+fn is_on_screen(box: BoundingBox, height: Int) -> Bool {
+  box.y > -1.0 and box.y + box.height < F64(height) + 1.0
+}
+
+test "on a phone that's held sideways, the moral's words are in sight while it's sung" {
+  set_time_limit(120s)
+  (width, height) = each((844, 390), (915, 412))
+  tab = open_after([:truth, :oath], width, height)
+  hear_decision(tab)
+  tab.click("Sing Show mercy")
+  wait(1s)
+  expect is_on_screen(tab.bounding_box(css(".singing .lyric")), height)
+}
+
+test "on a phone, the finale's words are in sight when it's heard again" {
+  set_time_limit(120s)
+  tab = open_after(full_night, 375, 553)
+  tab.click("Hear the finale again")
+  wait(1s)
+  expect is_on_screen(tab.bounding_box(css(".singing .lyric")), 553)
+}
