@@ -43,3 +43,56 @@ test "on a phone, the finale's words are in sight when it's heard again" {
   wait(1s)
   expect is_on_screen(tab.bounding_box(css(".singing .lyric")), 553)
 }
+
+// Phones both ways up, a laptop, and each corner at which the style sheets change the layout.
+const windows: List<(Int, Int)> = [
+  (320, 480),
+  (375, 553),
+  (568, 320),
+  (932, 340),
+  (896, 544),
+  (896, 545),
+  (897, 544),
+  (897, 545),
+  (1366, 650),
+]
+
+fn expect_in_sight(tab: BrowserTab, height: Int, target: Str, clear_of: [Str]) {
+  for box in tab.bounding_boxes(css(target)) {
+    expect is_on_screen(box, height)
+    for other in clear_of { expect not box.overlaps(tab.bounding_box(css(other))) }
+  }
+}
+
+fn expect_words(tab: BrowserTab, height: Int, count: Int) {
+  expect tab.count(css(".singing .lyric")) == count
+  expect_in_sight(tab, height, ".singing .lyric", [".book footer"])
+  expect not tab.overflows_horizontally(css("html"))
+}
+
+test "in any window, all that's being sung is in sight, and so is the book's newest line" {
+  set_time_limit(5m)
+  (width, height) = each(windows)
+
+  // The last scene has two songs, then a late one, and then the moral.
+  tab = open_after(full_night[..6], width, height)
+  for (button, songs, newest) in [
+    ("Listen to the house", 2, ".option"),
+    ("Let Theron decide", 1, ".late"),
+    ("Sing Show mercy", 1, ".lesson"),
+  ] {
+    tab.click(button)
+    wait(1s)
+    expect_words(tab, height, songs)
+    expect_in_sight(tab, height, newest, [".theater", ".book footer"])
+    expect_in_sight(tab, height, "#go-on", [".theater"])
+  }
+
+  for button in ["On to the finale", "Hear the finale again"] {
+    tab.click(button)
+    wait(1s)
+    expect_words(tab, height, 1)
+    wait(39s)
+    expect_words(tab, height, 6)
+  }
+}
