@@ -23,7 +23,6 @@ html, body { background: var(--glaze) }
   grid-template-rows: auto minmax(0, 1fr);
   max-width: 110rem;
   height: 100dvh;
-  min-height: 36rem;
   max-height: 68vw;
   margin: auto;
   padding: 0 1rem 1rem;
@@ -165,8 +164,8 @@ dl.shortcuts { display: grid; grid-template-columns: repeat(auto-fit, minmax(9re
 @keyframes beckon { to { background: color-mix(in srgb, var(--refrain) 30%, var(--glaze)) } }
 @keyframes grow { from { transform: scaleX(0) } }
 
-/* On a narrow screen there's one column, and the page scrolls in place of the book. */
-@media (max-width: 56rem) {
+/* In a narrow or short window there's one column, and the page scrolls in place of the book. */
+@media (max-width: 56rem), (max-height: 34rem) {
   .playhouse { height: auto; max-height: none; padding: 0 0.5rem 1rem }
   h1 { font-size: 0.8rem; letter-spacing: 0.08em }
   main { display: flex; flex-direction: column }
@@ -174,7 +173,7 @@ dl.shortcuts { display: grid; grid-template-columns: repeat(auto-fit, minmax(9re
   .book article { padding: 1rem }
   .book footer { position: sticky; bottom: 0; background: var(--panel) }
   .book footer:has(.encore) { position: static }
-  #last-line { scroll-margin: 75dvh 0 8rem }
+  #last-line { scroll-margin: min(75dvh, 100dvh - 8rem) 0 8rem }
   .songbook { scroll-margin-top: 40dvh }
   .open .refrain kbd { visibility: hidden }
   .songbook { grid-template-columns: repeat(auto-fit, minmax(15rem, 1fr)) }

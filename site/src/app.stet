@@ -1,5 +1,6 @@
 // The page's frame.
 import widgets/shortcuts
+import ./conductor
 import ./keys
 import ./sound/mix
 import ./sound/speakers { Speakers, WebAudio }
@@ -22,9 +23,9 @@ claim before Speakers.play(sounds) {
 
 claim never uses web_audio.play except [Speakers.play]
 
-// Keeps the newest lines of the play in sight.
+// Keeps the newest lines of the play in sight, and the finale's words each time that it starts.
 task follow_along {
-  restart on state.show.beat
+  restart on state.show.beat, conductor.repeats
 
   await next_draw()
   is_new_page = state.show.beat is :lobby | :opening | :finale

@@ -22,9 +22,17 @@ small { margin-right: 0.6em; color: var(--faded); font-size: max(0.55em, 0.65rem
 }
 
 /* There's no room over a small stage, so the words go under it. */
-@media (max-width: 56rem) {
+@media (max-width: 56rem), (max-height: 34rem) {
   figcaption { position: static; min-height: 2.6rem }
   figcaption.layered { gap: 0.3rem; padding: 0; background: none }
   p, .layered p { font-size: 0.95rem }
   .second { display: block }
+}
+
+/* A short window has to hold all six of the finale's refrains, so each takes one line if it can. */
+@media (max-height: 34rem) {
+  figcaption { min-height: 0 }
+  figcaption.layered { gap: 0 }
+  p, .layered p { font-size: clamp(0.8rem, 2.2cqw, 0.95rem) }
+  .second { display: inline-block }
 }

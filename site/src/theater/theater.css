@@ -4,12 +4,18 @@ stop { transition: stop-color 1.5s }
 .backdrop { fill: var(--glaze); animation: appear 1s }
 .meander { fill: none; stroke: var(--clay); stroke-width: 1.8; opacity: 0.6 }
 
-/* On a narrow screen, the stage stays in sight while the book scrolls under it. */
-@media (max-width: 56rem) {
+/* In one column, the stage stays in sight while the book scrolls under it. The margin crops the
+   empty top of the picture, since the words go under it here. */
+@media (max-width: 56rem), (max-height: 34rem) {
   .theater { position: sticky; top: 0; z-index: 1; background: var(--glaze); container-type: inline-size }
-  svg { height: auto; max-height: 45dvh; margin-top: -7% }
+  svg { height: auto; max-height: 45dvh; margin-top: max(-7%, -5dvh) }
+
+  /* That would leave no room to read under the finale's many lines. */
+  .theater.finale { position: static }
 }
 
-/* That would leave no room to read in a short window, or under the finale's many lines. */
-@media (max-width: 56rem) { .theater.finale { position: relative } }
-@media (max-height: 34rem) { .theater { position: relative } }
+/* Nor is there room in a short window, so the picture scrolls away and only the words stay. */
+@media (max-height: 34rem) {
+  .theater { top: -35dvh }
+  svg { height: 40dvh; margin-top: -5dvh }
+}
