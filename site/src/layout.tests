@@ -96,3 +96,11 @@ test "in any window, all that's being sung is in sight, and so is the book's new
     expect_words(tab, height, 6)
   }
 }
+
+test "on a phone, the help opens at its beginning" {
+  set_time_limit(120s)
+  tab = open_after([], 360, 640)
+  tab.click("How it works")
+  wait(1s)
+  expect is_on_screen(tab.bounding_box(css("dialog h2")), 640)
+}
