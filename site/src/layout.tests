@@ -104,3 +104,18 @@ test "on a phone, the help opens at its beginning" {
   wait(1s)
   expect is_on_screen(tab.bounding_box(css("dialog h2")), 640)
 }
+
+test "in any window, each dialog opens at its beginning, and Escape goes back to the play" {
+  set_time_limit(5m)
+  (width, height) = each(windows)
+  tab = open_after([:pride], width, height)
+  for button in ["Endings 0/9", "How it works", "Start over"] {
+    tab.click(button)
+    wait(1s)
+    heading = tab.bounding_box(css("dialog h2"))
+    expect is_on_screen(heading, height) and heading.y >= tab.bounding_box(css("dialog")).y
+    tab.press("escape")
+    wait(1s)
+    expect tab.count(css("dialog")) == 0 and tab.is_focused(button)
+  }
+}
