@@ -148,7 +148,7 @@ footer button:not(.primary, .ghost) { border: 1px solid var(--clay); background:
 /* The dialogs. */
 
 dialog { border: 1px solid var(--edge); background: var(--panel); color: var(--cream) }
-dialog h2 { font-size: 1.6rem; font-weight: 400 }
+dialog h2 { font-size: 1.6rem; font-weight: 400; outline: none }
 .help { display: grid; gap: 0.6rem; line-height: 1.35 }
 .help p { margin: 0 }
 .help b { color: var(--clay) }

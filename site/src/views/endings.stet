@@ -2,7 +2,6 @@
 import ../script/ending { Ending }
 
 pub view Endings(seen: List<Ending>) {
-  <h2>"Endings"</h2>
   <ul class="endings">
     for ending in Ending.all {
       <li class.seen={seen.has(ending)}>

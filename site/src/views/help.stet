@@ -4,7 +4,6 @@ import ../audience { apt_lesson, forgetters, joiners, least_urge, lesson, seats 
 import ../keys
 
 pub view Help() {
-  <h2>"How the audience works"</h2>
   <div class="help">
     <p>
       <b>"They learn. "</b>

@@ -6,7 +6,10 @@ import ../state
 import ./endings { Endings }
 import ./help { Help }
 
-type Leaflet = endings | help
+table Leaflet | label: Str | title: Str {
+  endings     | "Endings"  | "Endings"
+  help        | "Help"     | "How the audience works"
+}
 
 pub view Masthead() {
   var leaflet: Leaflet? = none
@@ -38,10 +41,9 @@ pub view Masthead() {
     </button>
   </header>
   if @leaflet is some(leaflet) {
-    <dialog.Dialog
-      aria-label={if leaflet == :help { "Help" } else { "Endings" }}
-      on.close={@leaflet = none}
-    >
+    <dialog.Dialog aria-label={leaflet.label} on.close={@leaflet = none}>
+      // If the focus started on the button, it would scroll a long leaflet to its end.
+      <h2 autofocus tabindex="-1">{leaflet.title}</h2>
       match leaflet {
         :endings => <Endings seen={state.endings_seen}/>
         :help => <Help/>
