@@ -1,0 +1,16 @@
+// Tests that the help tells the rules as they're played.
+import test_tabs { css }
+import ./playing { Ears, hear_decision, open_play, play }
+import ./sound/speakers { Speakers }
+
+with test_tabs, Speakers = Ears {}
+
+test "the help explains why 20 people who know an outcome's moral don't sing it" {
+  tab = open_play()
+  play(tab, [:patience, :mercy, :pride])
+  hear_decision(tab)
+  expect tab.texts(css(".standing:has(.apt) .fame")) == ["20 half remember it"]
+  expect tab.count(css(".late")) == 0 and tab.count(css(".lyric")) == 0
+  tab.click("How it works")
+  expect tab.has_text(css(".help"), "If 25 of them know an outcome's moral")
+}
