@@ -14,3 +14,14 @@ test "the help explains why 20 people who know an outcome's moral don't sing it"
   tab.click("How it works")
   expect tab.has_text(css(".help"), "If 25 of them know an outcome's moral")
 }
+
+// The claims in audience.stet and act.stet hold the rules to these same numbers.
+test "the help gives every number that the rules go by, and no other" {
+  tab = open_play()
+  tab.click("How it works")
+  words = tab.texts(css(".help p")).join(" ").replace(",", "").replace(".", "")
+  (seats, lesson, apt_lesson, joiners, forgetters) = (100, 25, 35, 10, 5)
+  (least_weight, late_singers) = (75, 25)
+  expect words.split(' ').list().filter_map(word => word.to_int())
+    == [seats, lesson, apt_lesson, joiners, forgetters, least_weight, late_singers]
+}
