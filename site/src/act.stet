@@ -1,7 +1,7 @@
 // One scene as it's played to one audience: what they sing, and what's decided.
-import ./audience { Audience, Song, least_urge, weight }
+import ./audience { Audience, Song, late_singers, weight }
 import ./refrain { Refrain }
-import ./scene { Choice, Deed, Fit, Scene }
+import ./scene { Choice, Deed, Scene }
 
 // `audience` is the audience as the scene opens. It sings `songs` before the decision, and
 // `late_song` after it.
@@ -39,9 +39,9 @@ pub fn Act.new(take scene: Scene, take audience: Audience) -> Act {
   songs = audience.choose(scene.cues)
   is_swayed = sways(scene, songs)
 
-  // An outcome fits its own moral perfectly, so people who know that don't wait for the chorus.
+  // People who know the outcome's moral don't wait for the chorus.
   moral = if is_swayed { scene.other.moral } else { scene.leaning.moral }
-  has_urge = audience.voices(moral) * Fit.perfect.strength >= least_urge
+  has_urge = audience.voices(moral) >= late_singers
   is_sung_late = has_urge and not songs.any(it => it.cue.refrain == moral)
   Act { scene, audience, songs, is_swayed, late_song: if is_sung_late { moral } else { none } }
 }

@@ -18,6 +18,9 @@ pub const forgetters = 5
 pub const least_urge = 75
 pub const most_songs = 2
 
+// An outcome fits its own moral perfectly, so this many people have the urge to sing that.
+pub const late_singers = least_urge.ceil_div(Fit.perfect.strength)
+
 pub type Voices = Int where 0 <= it <= seats
 
 // A refrain as the audience sings it in one scene.

@@ -1,6 +1,6 @@
 // The rules, for a player who wants to plan.
 import widgets/shortcuts
-import ../audience { apt_lesson, forgetters, joiners, least_urge, lesson, seats }
+import ../audience { apt_lesson, forgetters, joiners, late_singers, least_urge, lesson, seats }
 import ../keys
 
 pub view Help() {
@@ -11,7 +11,7 @@ pub view Help() {
     </p>
     <p>
       <b>"They sing. "</b>
-      "A refrain's weight is the number who know it, doubled if it fits the scene fairly well and tripled if it fits perfectly. They sing the two heaviest that reach {least_urge}, and never one that doesn't fit at all. If they know the moral of an outcome, they sing that afterward."
+      "A refrain's weight is the number who know it, doubled if it fits the scene fairly well and tripled if it fits perfectly. They sing the two heaviest that reach {least_urge}, and never one that doesn't fit at all. The script settles a tie. If {late_singers} of them know an outcome's moral and haven't just sung it, they sing that afterward."
     </p>
     <p>
       <b>"The characters listen. "</b>
