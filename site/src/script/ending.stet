@@ -1,7 +1,7 @@
 import json { Json }
 import ../scene { Deed }
 
-// `hint` is shown until the ending has been seen.
+// `hint` is all that's shown of an ending until it has been seen.
 pub table Ending | title: Str            | hint: Str {
   open_door      | "The Open Door"       | "A city is too kind."
   walls          | "The Walls Stand"     | "A city is safe."
