@@ -12,6 +12,9 @@ pub Ears is Speakers {
   fn set_muted(self, _is_muted: Bool) {}
 }
 
+// It ends in "A Calm Morning", with 100 people who know pride and 95 who know kin.
+pub const night_a: List<Refrain> = [:pride, :pride, :pride, :pride, :blood, :blood, :blood]
+
 pub fn open_play() -> BrowserTab {
   tab = open_tab("/")
   tab.click("Raise the curtain")
