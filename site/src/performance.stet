@@ -100,7 +100,7 @@ pub fn resume(bookmark: Bookmark) -> Performance {
 }
 
 // This night, or if it's over, the same audience's next one.
-fn unfinished(take night: Performance) -> Performance {
+pub fn unfinished(take night: Performance) -> Performance {
   if night.is_over() { Performance(night.audience) } else { night }
 }
 
@@ -133,6 +133,23 @@ pub proof fn sings_only_what_was_taught(night: Performance, i: Size, refrain: Re
 pub proof fn sings_each_refrain_once(night: Performance, i: Size) {
   require i < night.acts.size
   claim night.acts[i].sung().all_distinct(refrain => refrain)
+}
+
+// Whatever is sung, no audience ends the play at the feast on more than two nights running.
+pub proof fn the_play_goes_on(finished: Performance, first_moral: Refrain, second_moral: Refrain) {
+  require finished.is_over()
+
+  spec first = unfinished(finished)
+  spec second = unfinished(after_moral(first, first_moral))
+  spec third = unfinished(after_moral(second, second_moral))
+  claim not (ends_at_feast(first) and ends_at_feast(second) and ends_at_feast(third))
+
+  // Nor can such a run start on its first night.
+  claim not ends_at_feast(Performance(Audience()))
+}
+
+spec fn ends_at_feast(night: Performance) -> Bool {
+  ending_after(deed_of(night.acts[0])) is not none
 }
 
 // How the play ends if nobody ever sings.

@@ -1,6 +1,6 @@
 // A performance as the player sees it, a beat at a time.
 import ./act { Act }
-import ./performance { Bookmark, Performance, after_moral, night_at }
+import ./performance { Bookmark, Performance, after_moral, night_at, unfinished }
 import ./refrain { Refrain }
 
 // Each scene goes from `opening` to `moral`, and leaves out `songs` if the audience has none.
@@ -92,6 +92,8 @@ pub fn Show.play_again(edit self) {
   } else {
     identical(self, old self)
   }
+
+  claim if old @beat == :finale { identical(@night, unfinished(old @night)) }
 
   if @beat != :finale { return }
   @night = Performance(@night.audience)
