@@ -173,3 +173,11 @@ pub fn Audience.hear(edit self, sung: [Refrain], moral: Refrain, is_apt: Bool) {
     }
   }
 }
+
+// Between one night and the next, half of those who knew each refrain forget it.
+pub fn Audience.forget_overnight(edit self) {
+  claim @lessons == old @lessons
+  claim every refrain: Refrain { @voices(refrain) == old @voices(refrain) / 2 }
+
+  for _, edit voices in @knowers { voices /= 2 }
+}

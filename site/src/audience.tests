@@ -61,3 +61,13 @@ test "a refrain that nobody sings dies out" {
   expect taught([:blood, :oath, :oath, :oath, :oath]).survivors() == [:oath, :blood]
   expect taught([:blood, :oath, :oath, :oath, :oath, :oath]).survivors() == [:oath]
 }
+
+test "a refrain that only one person knew is forgotten overnight" {
+  var audience = taught([:blood])
+  for expected in [12, 6, 3, 1, 0] {
+    audience.forget_overnight()
+    expect audience.voices(:blood) == expected
+  }
+
+  expect audience.survivors().is_empty()
+}

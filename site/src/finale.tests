@@ -57,19 +57,21 @@ test "the finale adds a surviving refrain with each round, in sight and in sound
 
 test "the same audience remembers its songs, and can stop the tragedy before it starts" {
   tab = open_play()
-  play(tab, proud_night)
+
+  // With pride in place of mercy at the end, everyone knows it.
+  play(tab, proud_night[..6] + [:pride])
   tab.click("Same audience, next night")
-  expect tab.has_text("Sing Against pride", "90 can't stop singing it")
-  expect tab.has_text("Sing Keep your word", "5 half remember it")
+  expect tab.has_text("Sing Against pride", "50 know the words")
+  expect tab.has_text("Sing Keep your word", "2 half remember it")
   hear_decision(tab)
   expect tab.texts(css(".omen")) == ["The play is over. Your last moral goes into the finale."]
   tab.click("Sing Against pride")
   tab.click("On to the finale")
   expect tab.texts(css("h2")) == ["No Tragedy Tonight"]
 
-  // The oath's last five voices have forgotten it.
+  // The oath's last two voices have forgotten it, and so have truth's last five.
   wait(1m)
-  expect tab.count(css(".lyric")) == 5
+  expect tab.count(css(".lyric")) == 3
   expect not tab.texts(css(".lyric")).has(Refrain.oath.words())
 }
 

@@ -25,3 +25,12 @@ test "the help gives every number that the rules go by, and no other" {
   expect words.split(' ').list().filter_map(word => word.to_int())
     == [seats, lesson, apt_lesson, joiners, forgetters, least_weight, late_singers]
 }
+
+test "the help says that half of the audience forgets between nights" {
+  tab = open_play()
+  tab.click("How it works")
+  expect tab.has_text(
+    css(".help"),
+    "half of those who knew each refrain still know it, rounded down",
+  )
+}

@@ -58,6 +58,11 @@ fn Model.sing(edit self, moral: Refrain) {
 
 fn Model.is_over(self) -> Bool { @deeds.any(deed => ending_after(deed) is not none) }
 
+fn Model.come_back(edit self) {
+  @knowers = @knowers.map(count => count / 2)
+  @deeds.clear()
+}
+
 // The survivors, in the order that they come in.
 fn Model.finale(self) -> List<Refrain> {
   var order = List<Refrain>()
@@ -93,7 +98,7 @@ test "the rules agree with the model, night after night" (morals: [Refrain; 24])
     if model.is_over() {
       expect show.beat == :finale and scored(show) == model.finale()
       show.play_again()
-      model.deeds.clear()
+      model.come_back()
     }
   }
 }
@@ -111,12 +116,13 @@ fn expect_sung(tab: BrowserTab, model: Model, refrains: [Refrain]) {
     >= (refrains.map(it => model.knowers[Int(it)]).max() else 0)
 }
 
-// Between them, these reach every scene, and two go on to a second night that ends at the feast.
+// Between them, these reach every scene. The last two go on to nights that end at the feast.
 const plays: List<List<Refrain>> = [
   [:truth, :oath, :mercy, :blood, :truth, :patience, :oath, :pride, :pride],
   [:truth, :blood, :mercy, :blood, :patience, :blood, :truth, :oath, :oath],
   [:mercy, :truth, :mercy, :truth, :pride, :oath, :blood, :patience, :blood],
   [:pride, :patience, :pride, :patience, :blood, :oath, :pride, :mercy, :truth],
+  [:pride, :pride, :pride, :pride, :blood, :blood, :blood, :blood, :pride, :oath],
 ]
 
 test "the page agrees with the model, with or without reloads" with test_tabs, Speakers = Ears {} {
@@ -153,7 +159,7 @@ test "the page agrees with the model, with or without reloads" with test_tabs, S
       wait(1m)
       expect tab.texts(css(".lyric")) == model.finale().map(it => it.words())
       tab.click("Same audience, next night")
-      model.deeds.clear()
+      model.come_back()
     }
   }
 }

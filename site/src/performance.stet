@@ -101,7 +101,23 @@ pub fn resume(bookmark: Bookmark) -> Performance {
 
 // This night, or if it's over, the same audience's next one.
 pub fn unfinished(take night: Performance) -> Performance {
-  if night.is_over() { Performance(night.audience) } else { night }
+  claim if night.is_over() {
+    result.morals.is_empty() and result.earlier == night.audience.lessons
+  } else {
+    identical(result, night)
+  }
+
+  // People forget once for each new night, before its first scene.
+  claim if night.is_over() {
+    every refrain: Refrain {
+      result.audience.voices(refrain) == night.audience.voices(refrain) / 2
+    }
+  }
+
+  if not night.is_over() { return night }
+  var audience = copy night.audience
+  audience.forget_overnight()
+  Performance(audience)
 }
 
 pub fn after_moral(take night: Performance, moral: Refrain) -> Performance {
@@ -136,16 +152,61 @@ pub proof fn sings_each_refrain_once(night: Performance, i: Size) {
 }
 
 // Whatever is sung, no audience ends the play at the feast on more than two nights running.
-pub proof fn the_play_goes_on(finished: Performance, first_moral: Refrain, second_moral: Refrain) {
-  require finished.is_over()
-
-  spec first = unfinished(finished)
-  spec second = unfinished(after_moral(first, first_moral))
-  spec third = unfinished(after_moral(second, second_moral))
-  claim not (ends_at_feast(first) and ends_at_feast(second) and ends_at_feast(third))
+pub proof fn the_play_goes_on(nights: [Performance; 4], morals: [Refrain; 2]) {
+  require nights[0].is_over() and identical(nights[1], unfinished(nights[0]))
+  require identical(nights[2], unfinished(after_moral(nights[1], morals[0])))
+  require identical(nights[3], unfinished(after_moral(nights[2], morals[1])))
+  claim not (ends_at_feast(nights[1]) and ends_at_feast(nights[2]) and ends_at_feast(nights[3]))
 
   // Nor can such a run start on its first night.
   claim not ends_at_feast(Performance(Audience()))
+
+  // At most 50 know any refrain on the first of the three. Only kin's moral can carry enough
+  // singers into the second, and by the third, too few know pride to sing it.
+  if ends_at_feast(nights[1]) {
+    what_outlasts_the_feast(nights[1], morals[0], nights[2])
+    what_stops_the_feast(nights[2])
+    if ends_at_feast(nights[2]) {
+      what_outlasts_the_feast(nights[2], morals[1], nights[3])
+      what_stops_the_feast(nights[3])
+    }
+  }
+}
+
+proof fn what_stops_the_feast(night: Performance) {
+  require night.morals.is_empty()
+
+  spec pride = night.audience.voices(:pride)
+  spec kin = night.audience.voices(:blood)
+  claim if ends_at_feast(night) { pride >= 47 or kin >= 71 or (pride >= 25 and kin >= 38) }
+
+  spec act = night.acts[0]
+  prove act.scene == plot.scene_after([])
+  prove identical(act.audience, night.audience)
+  prove ends_at_feast(night) == act.is_swayed
+  prove every song in act.songs {
+    song.cue.toward != :spare_oil
+      or (song.cue.refrain == :pride and song.urge() == pride * 3 and pride >= 25)
+      or (song.cue.refrain == :blood and song.urge() == kin * 2 and kin >= 38)
+  }
+
+  prove act.songs.size <= 2
+  prove if act.songs.size == 2 { act.songs[0].cue.refrain != act.songs[1].cue.refrain }
+  prove if act.is_swayed { pride >= 47 or kin >= 71 or (pride >= 25 and kin >= 38) } by {
+    cases act.songs.size
+  }
+}
+
+proof fn what_outlasts_the_feast(night: Performance, moral: Refrain, next: Performance) {
+  require night.morals.is_empty() and ends_at_feast(night)
+  require identical(next, unfinished(after_moral(night, moral)))
+
+  spec before = night.audience
+  claim next.morals.is_empty()
+  claim next.audience.voices(:pride) * 2
+    <= before.voices(:pride) + (if moral == :pride { 35 } else { 10 })
+  claim next.audience.voices(:blood) * 2
+    <= before.voices(:blood) + (if moral == :blood { 45 } else { 10 })
 }
 
 spec fn ends_at_feast(night: Performance) -> Bool {

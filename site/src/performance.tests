@@ -1,5 +1,5 @@
-fn perform(morals: [Refrain], take audience: Audience = Audience()) -> Performance {
-  var night = Performance(audience)
+fn perform(morals: [Refrain]) -> Performance {
+  var night = Performance(Audience())
   for moral in morals { night.sing(moral) }
 
   night
@@ -24,7 +24,7 @@ test "the play is over after the last scene's moral, and takes no more" {
 test "an audience that comes back with a warning against pride stops the tragedy" {
   first_night = perform([:pride; 7])
   expect first_night.ending() != :no_tragedy
-  expect perform([], audience: first_night.audience).ending() == :no_tragedy
+  expect unfinished(first_night).ending() == :no_tragedy
 }
 
 // Plays out every choice of morals, and counts the endings.

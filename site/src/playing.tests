@@ -1,5 +1,5 @@
 // Steps that the page tests share.
-import test_tabs { BrowserTab, css, open_tab }
+import test_tabs { BrowserTab, css, open_blank_tab, open_tab }
 import ./refrain { Refrain }
 import ./sound/mix { Sound }
 import ./sound/speakers { Speakers }
@@ -19,6 +19,24 @@ pub fn open_play() -> BrowserTab {
   tab = open_tab("/")
   tab.click("Raise the curtain")
   tab
+}
+
+// Opens the page on a save that holds these morals.
+pub fn open_saved(morals: [Refrain], endings: Str = "") -> BrowserTab {
+  lessons = morals.map(it => "\"{it.name}\"").join(",")
+  tab = open_blank_tab()
+  tab.store(:local, "playhouse", `{"lessons":[` + lessons + `],"endings":[` + endings + `]}`)
+  tab.visit("/")
+  tab
+}
+
+// How many people the songbook says know each refrain, in its own order.
+pub fn knowers(tab: BrowserTab) -> List<Int> {
+  tab.texts(css(".fame")).map(it => if it == "Nobody knows it" {
+    0
+  } else {
+    it.cut(' ').0.to_int() else panic("it begins with a number")
+  })
 }
 
 // Goes from a scene's opening to its decision.

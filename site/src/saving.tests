@@ -24,7 +24,9 @@ test "a reload finds the finale, or the second night" {
   play(tab, [:oath])
   tab.reload()
   tab.click("Carry on with scene 2")
-  expect tab.has_text("Sing Show mercy", "100 can't stop singing it")
+
+  // Half of the 100 remembered it, and 10 more joined in at the feast.
+  expect tab.has_text("Sing Show mercy", "60 know the words")
 }
 
 test "a reload in the first scene of a second night stays in that night" {
@@ -36,7 +38,7 @@ test "a reload in the first scene of a second night stays in that night" {
   expect tab.texts(css("#go-on")) == ["Raise the curtain"] and tab.is_visible(css(".returning"))
   tab.click("Raise the curtain")
   expect tab.texts(css("hgroup > *")) == ["Scene 1 of 7", "The Feast"]
-  expect tab.has_text("Sing Show mercy", "100 can't stop singing it")
+  expect tab.has_text("Sing Show mercy", "50 know the words")
 
   // The second night has a finale of its own to go back to.
   play(tab, [:mercy; 7])

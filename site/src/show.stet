@@ -86,17 +86,13 @@ pub fn Show.sing(edit self, moral: Refrain) {
 // After the finale, the same people come back for another night.
 pub fn Show.play_again(edit self) {
   claim if old @beat == :finale {
-    @beat == :opening
-      and @night.morals.is_empty()
-      and identical(@night.audience, old @night.audience)
+    @beat == :opening and @night.morals.is_empty() and identical(@night, unfinished(old @night))
   } else {
     identical(self, old self)
   }
 
-  claim if old @beat == :finale { identical(@night, unfinished(old @night)) }
-
   if @beat != :finale { return }
-  @night = Performance(@night.audience)
+  @night = unfinished(@night)
   @beat = :opening
 }
 

@@ -10,6 +10,10 @@ pub view Help() {
       "There are {seats} of them. Your moral reaches {lesson}, or {apt_lesson} if it suits the scene. When they sing it themselves, {joiners} more join in. When nobody sings it, {forgetters} forget."
     </p>
     <p>
+      <b>"They forget overnight. "</b>
+      "When the same audience comes back, half of those who knew each refrain still know it, rounded down."
+    </p>
+    <p>
       <b>"They sing. "</b>
       "A refrain's weight is the number who know it, doubled if it fits the scene fairly well and tripled if it fits perfectly. They sing the two heaviest that reach {least_urge}, and never one that doesn't fit at all. The script settles a tie. If {late_singers} of them know an outcome's moral and haven't just sung it, they sing that afterward."
     </p>

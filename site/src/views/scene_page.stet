@@ -13,6 +13,11 @@ pub view ScenePage(show: Show) {
     <p class="eyebrow">"Scene {show.scene_number()} of {plot.full_length}"</p>
     <h2>{act.scene.title}</h2>
   </hgroup>
+  if show.scene_number() == 1 and not show.night.earlier.is_empty() {
+    <p class="aside forgotten">
+      "Since last night, half of those who knew each refrain have forgotten it."
+    </p>
+  }
   <p class="setting">{act.scene.setting}</p>
   for i, speech in act.scene.speeches key i {
     <p class="speech" style.animation-delay="{400 + i * 500}ms">
