@@ -88,6 +88,7 @@ footer button:not(.primary, .ghost) { border: 1px solid var(--clay); background:
 .aside { color: var(--faded); font-size: 0.9rem }
 .aside b { color: var(--refrain, var(--cream)) }
 :is(.speech, .thought) b { color: var(--clay); font-size: 0.75rem; letter-spacing: 0.1em; text-transform: uppercase }
+.moved-on { color: var(--clay); font-weight: 700 }
 .heard { padding-left: 0.75rem; border-left: 3px solid var(--refrain) }
 .thought { font-style: italic }
 .thought b { font-style: normal }

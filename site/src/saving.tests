@@ -75,16 +75,6 @@ test "an ending is listed once it's been reached, and only once" {
   expect tab.count(css(".endings b", text: "Not yet seen")) == 8
 }
 
-test "two tabs play their own performances, and neither loses the other's ending" {
-  first = open_play()
-  second = open_play()
-  play(first, [:pride; 3])
-  play(second, [:mercy; 7])
-  play(first, [:pride; 4])
-  expect first.texts(css("h2")) == ["A Calm Morning"]
-  expect first.is_visible("Endings 2/9") and second.is_visible("Endings 2/9")
-}
-
 test "starting over asks first, and stays done after a reload" {
   tab = open_play()
   expect tab.is_disabled("Start over")

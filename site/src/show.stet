@@ -20,6 +20,13 @@ pub fn Show.new(bookmark: Bookmark) -> Show {
   Show { night: performance.resume(bookmark), beat: :lobby }
 }
 
+// Whether the bookmark finds this night. An old one may do so without being the night's own.
+pub fn Show.is_at(self, bookmark: Bookmark) -> Bool {
+  claim result == identical(night_at(bookmark), @night)
+
+  bookmark == @night.bookmark() or Show(bookmark).night.bookmark() == @night.bookmark()
+}
+
 // Scenes are numbered from 1. During a moral, the next scene has been worked out but isn't shown.
 pub fn Show.scene_number(self) -> Int {
   if @beat == :moral { @night.morals.size } else { @night.acts.size }

@@ -1,29 +1,22 @@
 // All that the page knows, and the moves that change it.
-import json { Json }
 import storage
 import ./performance { Bookmark }
 import ./refrain { Refrain }
-import ./script/ending { Ending }
+import ./save { Behind, Saved }
 import ./show { Show }
 
-// Only the morals are saved, and the rest is played again from them. So a save that's been edited
-// by hand still can't give the audience a song that it wasn't taught.
-data Saved {
-  lessons: List<Refrain> = [],
-  is_new_night: Bool = false,
-  endings: List<Ending> = [],
-  is_muted: Bool = false,
-}
-
-Saved is Json
-
-fn Saved.bookmark(self) -> Bookmark { Bookmark { lessons: @lessons, is_new_night: @is_new_night } }
-
-live saved = storage.slot("playhouse", Saved {})
+live saved = storage.slot("playhouse", Saved())
 
 pub var show = Show(@saved.value.bookmark())
 pub live endings_seen = @saved.value.endings
 pub live is_muted = @saved.value.is_muted
+
+// Whether there's anyone to send home, in this tab or in the save.
+pub live has_audience =
+  not (@show.night.audience.lessons.is_empty() and @saved.value.bookmark().lessons.is_empty())
+
+// This tab has been sent back to the lobby, because it was behind another.
+pub var has_caught_up = false
 
 // After a decision, the only way on is to choose a moral.
 pub fn go_on() {
@@ -32,33 +25,36 @@ pub fn go_on() {
 
 pub fn sing(moral: Refrain) {
   if @show.beat != :decision { return }
-  @show.sing(moral)
-  save()
-  Window.focus("go-on")
+  var next = copy @show
+  next.sing(moral)
+  move_to(next)
 }
 
 pub fn play_to_new_audience() {
   @show = Show(Bookmark {})
   @show.advance()
-  save()
+  @saved.change(it => it.send_home())
   Window.focus("go-on")
 }
 
 pub fn play_to_same_audience() {
-  @show.play_again()
-  save()
-  Window.focus("go-on")
+  var next = copy @show
+  next.play_again()
+  move_to(next)
 }
 
-pub fn toggle_sound() { @saved.change(it => it.is_muted = not it.is_muted) }
+pub fn toggle_sound() { @saved.change(it => it.toggle_sound()) }
 
-fn save() {
-  night = @show.night
-  bookmark = night.bookmark()
-  reached = if night.is_over() { night.ending() } else { none }
-  @saved.change(it => {
-    it.lessons = bookmark.lessons
-    it.is_new_night = bookmark.is_new_night
-    if reached is some(ending) and not it.endings.has(ending) { it.endings.push(ending) }
-  })
+// Makes a move and saves it. A tab that's behind drops it, and goes where a reload would take it.
+// If storage is blocked or full, the slot holds this tab's own moves, so it plays on alone.
+fn move_to(take next: Show) {
+  from = @show
+  Window.focus("go-on")
+  @saved.change(it => it.carry_on(from, next.night)) catch Behind {} {
+    @show = Show(@saved.value.bookmark())
+    @has_caught_up = true
+    return
+  }
+
+  @show = next
 }

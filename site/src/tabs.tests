@@ -1,4 +1,5 @@
 // Tests of several tabs that share one save.
+import random
 import test_tabs { BrowserTab, css, open_tab, wait }
 import ./performance { Bookmark, resume }
 import ./playing { Ears, hear_decision, knowers, night_a, open_play, open_saved, play }
@@ -31,12 +32,112 @@ test "a moral in a tab that's behind is dropped, and the tab catches up" {
   }
 }
 
-// A move is the moral, or at a finale the next night.
-type Step = move(Refrain) | move_twice(Refrain) | mute | reload | send_home
+test "a tab that has caught up plays on as usual, and leaves the other behind" {
+  first = open_play()
+  second = open_play()
+  play(second, [:pride, :mercy, :mercy, :mercy])
+  play(first, [:oath])
+  expect not says_moved_on(first)
+  expect_at(first, Bookmark { lessons: [:pride, :mercy, :mercy, :mercy] })
+  hear_decision(first)
+  first.click("Sing Keep your word")
+  expect first.texts(css(".lesson b")) == ["Keep your word"] and not says_moved_on(first)
+
+  hear_decision(second)
+  second.press("1")
+  expect says_moved_on(second) and second.is_visible("Carry on with scene 6")
+}
+
+test "muting leaves no tab behind, and doesn't bring one up to date" {
+  first = open_play()
+  play(first, [:pride])
+  second = open_tab("/")
+  second.click("Mute")
+  hear_decision(first)
+  first.click("Sing Keep your word")
+  expect first.texts(css(".lesson b")) == ["Keep your word"] and not says_moved_on(first)
+  expect first.attribute("Mute", "aria-pressed") == "true"
+
+  second.click("Mute")
+  second.click("Carry on with scene 2")
+  hear_decision(second)
+  second.click("Sing Show mercy")
+  expect says_moved_on(second) and second.is_visible("Carry on with scene 3")
+}
+
+test "a tab at the finale is behind one that has begun the next night" {
+  first = open_saved(night_a)
+  second = open_tab("/")
+  for tab in [first, second] { tab.click("Back to the finale") }
+
+  second.click("Same audience, next night")
+  first.click("Same audience, next night")
+  expect says_moved_on(first) and first.is_focused("Raise the curtain")
+  expect knowers(first) == [50, 0, 0, 0, 0, 47]
+}
+
+test "a tab that slept through another's save is behind all the same, and earns no ending" {
+  tab = open_saved(night_a[..6])
+  tab.click("Carry on with scene 7")
+  hear_decision(tab)
+  tab.store(:local, "playhouse", `{"lessons":["mercy"]}`, is_heard: false)
+  tab.click("Sing Stand by kin")
+  expect says_moved_on(tab) and tab.is_visible("Carry on with scene 2")
+  expect tab.stored(:local, "playhouse") == `{"lessons":["mercy"]}`
+    and tab.is_visible("Endings 0/9")
+}
+
+test "a tab that's behind can send the audience home, and neither loses the other's ending" {
+  first = open_play()
+  second = open_play()
+  play(second, [:mercy; 7])
+  first.click("Start over")
+  first.click("Send them home")
+  play(first, [:pride; 7])
+  expect first.texts(css("h2")) == ["A Calm Morning"]
+  expect first.is_visible("Endings 2/9") and second.is_visible("Endings 2/9")
+}
+
+test "a tab isn't behind a save that's gone, or one that spells its place another way" {
+  save = each<Text?>(none, `{"is_muted":true}`, `{"lessons":["pride"],"is_new_night":true}`)
+  tab = open_play()
+  play(tab, [:pride])
+  tab.store(:local, "playhouse", save)
+  play(tab, [:pride])
+  tab.reload()
+  expect tab.is_visible("Carry on with scene 3")
+}
+
+test "a tab plays on alone while storage is full, and saves it all once there's room" {
+  tab = open_play()
+  play(tab, [:pride])
+  tab.set_storage_full(true)
+  play(tab, night_a[1..])
+  tab.click("Same audience, next night")
+  expect knowers(tab) == [50, 0, 0, 0, 0, 47]
+  tab.set_storage_full(false)
+  play(tab, [:oath])
+  tab.reload()
+  expect tab.is_visible("Back to the finale") and tab.is_visible("Endings 2/9")
+}
+
+test "a tab that has played on alone doesn't replace what another has saved since" {
+  first = open_play()
+  first.set_storage_full(true)
+  play(first, [:pride])
+  first.set_storage_full(false)
+  play(open_play(), [:mercy; 4])
+  play(first, [:pride])
+  first.click("Mute")
+  expect first.texts(css("h2")) == ["The Keeper"]
+  first.reload()
+  expect first.is_visible("Carry on with scene 5")
+}
 
 // A plain model of the tabs, which knows where each of them is, and where the save is.
 data Model { tabs: List<Bookmark>, save: Bookmark }
 
+// Sings the moral, or at a finale begins the next night.
 fn make_move(tab: BrowserTab, edit model: Model, index: Int, moral: Refrain) {
   place = copy model.tabs[index]
   is_finale = resume(place).is_over()
@@ -73,10 +174,9 @@ fn reload(tab: BrowserTab) {
   wait(1s)
 }
 
-test "however two tabs take turns, neither replaces the other's night unasked" (
-  steps: [(Bool, Step); 8],
-) {
+test "however two tabs take turns, neither replaces the other's night unasked" {
   set_time_limit(5m)
+  var dice = random.new(each(0..10))
 
   // They start in the last scene, so that a few steps reach a finale and the nights after it.
   start = Bookmark { lessons: night_a[..6], is_new_night: false }
@@ -84,18 +184,11 @@ test "however two tabs take turns, neither replaces the other's night unasked" (
   for tab in tabs { tab.click("Carry on with scene 7") }
 
   var model = Model { tabs: [start, start], save: start }
-  for (is_first, step) in steps {
-    index = if is_first { 0 } else { 1 }
+  for _ in 0..20 {
+    index = dice.below(2)
     tab = tabs[index]
-    match step {
-      :move(moral) => make_move(tab, edit model, index, moral)
-      :move_twice(moral) => for _ in 0..2 { make_move(tab, edit model, index, moral) }
-      :mute => tab.click("Mute")
-      :reload => {
-        reload(tab)
-        model.tabs[index] = model.save
-      }
-      :send_home => {
+    match dice.below(12) {
+      0 => {
         if model.tabs[index].lessons.is_empty() and model.save.lessons.is_empty() { continue }
         tab.click("Start over")
         wait(1s)
@@ -104,6 +197,12 @@ test "however two tabs take turns, neither replaces the other's night unasked" (
         model.save = Bookmark {}
         model.tabs[index] = model.save
       }
+      1 => {
+        reload(tab)
+        model.tabs[index] = model.save
+      }
+      2 | 3 => tab.click("Mute")
+      else => make_move(tab, edit model, index, Refrain.all[dice.below(6)])
     }
 
     for i, each_tab in tabs { expect_at(each_tab, model.tabs[i]) }

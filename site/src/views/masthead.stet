@@ -26,7 +26,7 @@ pub view Masthead() {
     <button
       class="ghost icon"
       aria-label="Start over"
-      disabled={state.show.night.audience.lessons.is_empty()}
+      disabled={not state.has_audience}
       on.click={start_over()}
     >
       <Icon name={icons.rotate_ccw}/>

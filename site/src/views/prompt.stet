@@ -9,6 +9,9 @@ pub view Prompt(show: Show) {
     if show.beat == :finale {
       <Curtain/>
     } else {
+      if show.beat == :lobby and state.has_caught_up {
+        <p class="moved-on" role="alert">"Your audience has moved on in another tab."</p>
+      }
       if show.beat == :decision { <p class="aside omen">{omen(show)}</p> }
       <button id="go-on" class.primary={show.beat != :decision} on.click={state.go_on()}>
         {label(show)}

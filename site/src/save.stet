@@ -1,0 +1,57 @@
+// What the browser keeps, which all of its tabs share.
+import json { Json }
+import ./performance { Bookmark, Performance, night_at }
+import ./refrain { Refrain }
+import ./script/ending { Ending }
+import ./show { Show }
+
+// Only the morals are saved, and the rest is played again from them. So a save that's been edited
+// by hand still can't give the audience a song that it wasn't taught.
+pub type Saved {
+  lessons: List<Refrain> = [],
+  is_new_night: Bool = false,
+  pub readonly endings: List<Ending> = [],
+  pub readonly is_muted: Bool = false,
+}
+  // No ending is ever lost.
+  claim every method { every ending in old @endings { @endings.has(ending) } }
+  // Only a move or sending the audience home changes the place.
+  claim every method except [carry_on, send_home] { @bookmark() == old @bookmark() }
+
+pub Saved is Json
+
+// Another tab has saved a different place in the play.
+pub data Behind {}
+
+pub fn Saved.new() -> Saved { Saved {} }
+
+pub fn Saved.bookmark(self) -> Bookmark {
+  Bookmark { lessons: @lessons, is_new_night: @is_new_night }
+}
+
+// This is false until a night has been saved, and again if the browser's storage is cleared.
+fn Saved.has_place(self) -> Bool { @is_new_night or not @lessons.is_empty() }
+
+// Saves the move that leads from a tab's show to `next`, unless that tab is behind.
+pub fn Saved.carry_on(edit self, from: Show, next: Performance) {
+  spec has_night = old @is_new_night or old @lessons.size > 0
+  claim fails == (has_night and not identical(night_at(old @bookmark()), from.night))
+  claim if fails { identical(self, old self) } else { @bookmark() == next.bookmark() }
+
+  if @has_place() and not from.is_at(@bookmark()) { fail Behind {} }
+  Bookmark { lessons, is_new_night } = next.bookmark()
+  @lessons = lessons
+  @is_new_night = is_new_night
+  if next.is_over() and next.ending() is some(ending) and not @endings.has(ending) {
+    @endings.push(ending)
+  }
+}
+
+pub fn Saved.send_home(edit self) {
+  claim @bookmark() == Bookmark {}
+
+  @lessons.clear()
+  @is_new_night = true
+}
+
+pub fn Saved.toggle_sound(edit self) { @is_muted = not @is_muted }
