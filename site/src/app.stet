@@ -1,7 +1,9 @@
 // The page's frame.
+import widgets/dialog
 import widgets/shortcuts
 import ./conductor
 import ./keys
+import ./save { Saved }
 import ./sound/mix
 import ./sound/speakers { Speakers, WebAudio }
 import ./sound/web_audio
@@ -22,6 +24,10 @@ claim before Speakers.play(sounds) {
 }
 
 claim never uses web_audio.play except [Speakers.play]
+
+// Nothing sends an audience home unless the player has agreed to it.
+claim before state.play_to_new_audience() { dialog.confirm returned true }
+claim never uses Saved.send_home except [state.play_to_new_audience]
 
 // Keeps the newest lines of the play in sight, and the finale's words each time that it starts.
 task follow_along {

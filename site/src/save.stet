@@ -14,7 +14,9 @@ pub type Saved {
   pub readonly is_muted: Bool = false,
 }
   // No ending is ever lost.
-  claim every method { every ending in old @endings { @endings.has(ending) } }
+  claim every method {
+    every ending in old @endings { @endings.has(ending) }
+  }
   // Only a move or sending the audience home changes the place.
   claim every method except [carry_on, send_home] { @bookmark() == old @bookmark() }
 
