@@ -133,7 +133,8 @@ def a_new_audience_hears_no_more_of_the_finale(tab):
     session = Session(tab, 40, {"lessons": [moral for _, _, moral in NIGHT]})
     first = session.go_on(3)
     again = session.click("Hear the finale again", 3)
-    left = session.click("New audience", 3 * ROUND)
+    tab.click("New audience")
+    left = session.click("Send them home", 3 * ROUND)
     tape = session.finish()
 
     tape.find_lag(first, "oath")

@@ -79,6 +79,7 @@ test "a new audience knows nothing, and the finale stops for it" {
   tab = open_play()
   play(tab, proud_night)
   tab.click("New audience")
+  tab.click("Send them home")
   expect tab.count(css(".spectator.untaught")) == 100 and tab.count(css(".lyric")) == 0
   expect tab.is_focused("Listen to the house")
   hear_decision(tab)

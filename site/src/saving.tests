@@ -69,6 +69,7 @@ test "an ending is listed once it's been reached, and only once" {
   expect tab.is_visible("Endings 0/9")
   play(tab, [:pride])
   tab.click("New audience")
+  tab.click("Send them home")
   play(tab, [:pride; 7])
   tab.click("Endings 1/9")
   expect tab.texts(css(".endings .seen")) == ["A Calm Morning A king stays dry."]

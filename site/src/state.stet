@@ -1,5 +1,6 @@
 // All that the page knows, and the moves that change it.
 import storage
+import widgets/dialog
 import ./performance { Bookmark }
 import ./refrain { Refrain }
 import ./save { Behind, Saved }
@@ -28,6 +29,15 @@ pub fn sing(moral: Refrain) {
   var next = copy @show
   next.sing(moral)
   move_to(next)
+}
+
+pub action ask_to_start_over() {
+  skip if running
+
+  detail = "The play starts again, for people who know none of your songs. You keep your endings."
+  if await dialog.confirm("Send this audience home?", detail: detail, accept: "Send them home") {
+    play_to_new_audience()
+  }
 }
 
 pub fn play_to_new_audience() {

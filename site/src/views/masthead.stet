@@ -27,7 +27,7 @@ pub view Masthead() {
       class="ghost icon"
       aria-label="Start over"
       disabled={not state.has_audience}
-      on.click={start_over()}
+      on.click={state.ask_to_start_over()}
     >
       <Icon name={icons.rotate_ccw}/>
     </button>
@@ -52,13 +52,4 @@ pub view Masthead() {
     </dialog.Dialog>
   }
   <dialog.ConfirmDialog/>
-}
-
-action start_over() {
-  skip if running
-
-  detail = "The play starts again, for people who know none of your songs. You keep your endings."
-  if await dialog.confirm("Send this audience home?", detail: detail, accept: "Send them home") {
-    state.play_to_new_audience()
-  }
 }

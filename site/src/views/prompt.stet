@@ -25,7 +25,7 @@ view Curtain() {
     <Icon name={icons.music}/> "Hear the finale again"
   </button>
   <div class="encore">
-    <button on.click={state.play_to_new_audience()}>"New audience"</button>
+    <button on.click={state.ask_to_start_over()}>"New audience"</button>
     <button class="primary" on.click={state.play_to_same_audience()}>
       "Same audience, next night"
     </button>
