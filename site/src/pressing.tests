@@ -1,23 +1,23 @@
 // Tests that one press goes on once, however it's made.
-import test_tabs { css }
-import ./playing { Ears, open_play, play }
+import test_tabs { BrowserTab, css, wait }
+import ./playing { Ears, night_a, open_play, open_saved, play }
 import ./sound/speakers { Speakers }
 
 with test_tabs, Speakers = Ears {}
+
+fn hold(tab: BrowserTab, key: Str) {
+  tab.key_down(key)
+  for _ in 0..3 { tab.key_repeat(key) }
+
+  tab.key_up(key)
+}
 
 test "a double click or a held arrow leaves the audience singing, and another press goes on" {
   set_time_limit(120s)
   is_held = each(false, true)
   tab = open_play()
   play(tab, [:pride])
-  if is_held {
-    tab.key_down("right")
-    for _ in 0..3 { tab.key_repeat("right") }
-    tab.key_up("right")
-  } else {
-    tab.double_click("Listen to the house")
-  }
-
+  if is_held { hold(tab, "right") } else { tab.double_click("Listen to the house") }
   expect tab.texts(css("#go-on")) == ["Let Theron decide"]
   expect tab.count(css(".spectator.singing.pride")) == 35 and tab.count(css(".verdict")) == 0
 
@@ -25,4 +25,46 @@ test "a double click or a held arrow leaves the audience singing, and another pr
   if is_held { tab.press("right") } else { tab.click("Let Theron decide") }
   expect tab.texts(css(".chosen .deed")) == ["Only send him away (chosen)"]
   expect tab.texts(css(".weight")) == ["70", "105"]
+}
+
+type Gesture = double_click | held_shortcut | held_enter | held_space
+
+test "at every beat, a double click or a held key does just what one press does" {
+  set_time_limit(5m)
+  gesture = each(Gesture.all)
+  tab = open_saved(night_a[..5])
+  tab.set_frame_rate(2)
+  for (before, after) in [
+    ("Carry on with scene 6", "Listen to the house"),
+    ("Listen to the house", "Let Theron decide"),
+    ("Let Theron decide", "Choose a moral"),
+    ("Choose a moral", "Choose a moral"),
+    ("Sing Stand by kin", "Next scene"),
+    ("Next scene", "Listen to the house"),
+    ("Listen to the house", "Let Theron decide"),
+    ("Let Theron decide", "Choose a moral"),
+    ("Sing Stand by kin", "On to the finale"),
+    ("On to the finale", "Same audience, next night"),
+    ("Same audience, next night", "Listen to the house"),
+  ] {
+    tab.focus(before)
+    match gesture {
+      :double_click => tab.double_click(before)
+      :held_shortcut if before == "Sing Stand by kin" => hold(tab, "6")
+      :held_shortcut if before == "Same audience, next night" => tab.click(before)
+      :held_shortcut => hold(tab, "right")
+      :held_enter => hold(tab, "enter")
+      :held_space => hold(tab, "space")
+    }
+
+    expect tab.is_visible(after) and tab.count(css("dialog")) == 0
+    if before == "Choose a moral" { expect tab.is_focused(css("#songbook")) }
+    wait(1s)
+  }
+}
+
+test "a held M mutes the sound once" {
+  tab = open_play()
+  hold(tab, "m")
+  expect Speakers.set_muted.calls.map(call => call.args.is_muted) == [false, true]
 }
