@@ -45,7 +45,10 @@ view Page() {
 
   <div
     class="playhouse dark"
-    on.keydown={if @listener.press(event, keys.commands) is some(move) { keys.run(move) }}
+    on.keydown={
+      // A key that's held down counts once.
+      if @listener.press(event, keys.commands) is some(move) and not event.repeat { keys.run(move) }
+    }
   >
     <Masthead/>
     <main>

@@ -13,7 +13,7 @@ pub view Prompt(show: Show) {
         <p class="moved-on" role="alert">"Your audience has moved on in another tab."</p>
       }
       if show.beat == :decision { <p class="aside omen">{omen(show)}</p> }
-      <button id="go-on" class.primary={show.beat != :decision} on.click={state.go_on()}>
+      <button id="go-on" class.primary={show.beat != :decision} on.mousedown={if is_second_click(event) { event.prevent_default() }} on.click={if not is_second_click(event) { state.go_on() }}>
         {label(show)}
       </button>
     }
@@ -30,6 +30,12 @@ view Curtain() {
       "Same audience, next night"
     </button>
   </div>
+}
+
+// The second click of a double click doesn't go on, or take the focus back from the songbook. In a
+// longer run every other click counts, so that someone who's hurrying never has to stop and wait.
+fn is_second_click(event: PointerEvent) -> Bool {
+  event.click_count > 0 and event.click_count % 2 == 0
 }
 
 fn omen(show: Show) -> Text {
