@@ -100,3 +100,16 @@ test "a save from before people forgot is played again by today's rules, and kee
   tab.click("Carry on with scene 2")
   expect knowers(tab) == [40, 37, 0, 0, 0, 23] and tab.is_visible("Endings 2/9")
 }
+
+test "an old save that now leads to another ending earns it once its finale is shown" {
+  // These were once eight nights that ended at the feast. Now they're one, and then a whole play.
+  tab = open_saved(night_a + [:mercy; 8], endings: `"calm","no_tragedy"`)
+  expect tab.is_visible("Endings 2/9")
+  for _ in 0..2 {
+    tab.click("Back to the finale")
+    title = tab.texts(css("h2"))[0]
+    tab.click("Endings 3/9")
+    expect tab.texts(css(".endings .seen b")).has(title)
+    tab.reload()
+  }
+}
