@@ -1,5 +1,6 @@
 import test_tabs { css, open_blank_tab }
-import ./playing { Ears, hear_decision, open_play, play }
+import ./playing { Ears, hear_decision, night_a, open_play, open_saved, play }
+import ./refrain { Refrain }
 import ./sound/speakers { Speakers }
 
 with test_tabs, Speakers = Ears {}
@@ -103,4 +104,13 @@ test "the play can be played and muted when storage is full" {
   play(tab, [:pride])
   tab.click("Mute")
   expect tab.texts(css("h2")) == ["The Wreck"] and tab.attribute("Mute", "aria-pressed") == "true"
+}
+
+test "whatever finale a save leads to, the ending that's shown is the one that's listed" {
+  moral = each(Refrain.all)
+  tab = open_saved(if each(false, true) { night_a + [moral] } else { List.filled(7, moral) })
+  tab.click("Back to the finale")
+  shown = tab.texts(css("h2"))
+  tab.click("Endings 1/9")
+  expect tab.texts(css(".endings .seen b")) == shown
 }
