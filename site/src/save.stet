@@ -44,9 +44,11 @@ pub fn Saved.carry_on(edit self, from: Show, next: Performance) {
   Bookmark { lessons, is_new_night } = next.bookmark()
   @lessons = lessons
   @is_new_night = is_new_night
-  if next.is_over() and next.ending() is some(ending) and not @endings.has(ending) {
-    @endings.push(ending)
-  }
+  if next.is_over() and next.ending() is some(ending) { @add_ending(ending) }
+}
+
+pub fn Saved.add_ending(edit self, ending: Ending) {
+  if not @endings.has(ending) { @endings.push(ending) }
 }
 
 pub fn Saved.send_home(edit self) {

@@ -22,6 +22,11 @@ pub var has_caught_up = false
 // After a decision, the only way on is to choose a moral.
 pub fn go_on() {
   if @show.beat == :decision { Window.focus("songbook") } else { @show.advance() }
+
+  // An old save may now lead to a finale that no moral has reached.
+  if @show.beat == :finale and @show.night.ending() is some(ending) and not @endings_seen.has(ending) {
+    @saved.change(it => it.add_ending(ending))
+  }
 }
 
 pub fn sing(moral: Refrain) {
