@@ -68,3 +68,15 @@ test "a held M mutes the sound once" {
   hold(tab, "m")
   expect Speakers.set_muted.calls.map(call => call.args.is_muted) == [false, true]
 }
+
+test "a double click or a held Enter on New audience doesn't answer its own question" {
+  set_time_limit(120s)
+  tab = open_saved(night_a)
+  tab.click("Back to the finale")
+  wait(1s)
+  tab.focus("New audience")
+  if each(false, true) { hold(tab, "enter") } else { tab.double_click("New audience") }
+  expect tab.is_visible("Send this audience home?")
+  tab.press("escape")
+  expect tab.texts(css("h2")) == ["A Calm Morning"]
+}
