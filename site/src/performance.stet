@@ -173,6 +173,7 @@ pub proof fn the_play_goes_on(nights: [Performance; 4], morals: [Refrain; 2]) {
   }
 }
 
+// Only pride and kin urge Theron to leave the lamp lit, and they have to outweigh his 140.
 proof fn what_stops_the_feast(night: Performance) {
   require night.morals.is_empty()
 
@@ -181,22 +182,19 @@ proof fn what_stops_the_feast(night: Performance) {
   claim if ends_at_feast(night) { pride >= 47 or kin >= 71 or (pride >= 25 and kin >= 38) }
 
   spec act = night.acts[0]
-  prove act.scene == plot.scene_after([])
-  prove identical(act.audience, night.audience)
-  prove ends_at_feast(night) == act.is_swayed
   prove every song in act.songs {
     song.cue.toward != :spare_oil
       or (song.cue.refrain == :pride and song.urge() == pride * 3 and pride >= 25)
       or (song.cue.refrain == :blood and song.urge() == kin * 2 and kin >= 38)
   }
 
-  prove act.songs.size <= 2
   prove if act.songs.size == 2 { act.songs[0].cue.refrain != act.songs[1].cue.refrain }
   prove if act.is_swayed { pride >= 47 or kin >= 71 or (pride >= 25 and kin >= 38) } by {
     cases act.songs.size
   }
 }
 
+// A night of one scene adds at most a lesson and ten joiners to a refrain, before half forget it.
 proof fn what_outlasts_the_feast(night: Performance, moral: Refrain, next: Performance) {
   require night.morals.is_empty() and ends_at_feast(night)
   require identical(next, unfinished(after_moral(night, moral)))

@@ -24,7 +24,9 @@ pub fn go_on() {
   if @show.beat == :decision { Window.focus("songbook") } else { @show.advance() }
 
   // An old save may now lead to a finale that no moral has reached.
-  if @show.beat == :finale and @show.night.ending() is some(ending) and not @endings_seen.has(ending) {
+  if @show.beat == :finale
+      and @show.night.ending() is some(ending)
+      and not @endings_seen.has(ending) {
     @saved.change(it => it.add_ending(ending))
   }
 }

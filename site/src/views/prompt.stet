@@ -13,7 +13,12 @@ pub view Prompt(show: Show) {
         <p class="moved-on" role="alert">"Your audience has moved on in another tab."</p>
       }
       if show.beat == :decision { <p class="aside omen">{omen(show)}</p> }
-      <button id="go-on" class.primary={show.beat != :decision} on.mousedown={if is_second_click(event) { event.prevent_default() }} on.click={if not is_second_click(event) { state.go_on() }}>
+      <button
+        id="go-on"
+        class.primary={show.beat != :decision}
+        on.mousedown={if is_second_click(event) { event.prevent_default() }}
+        on.click={if not is_second_click(event) { state.go_on() }}
+      >
         {label(show)}
       </button>
     }
