@@ -8,6 +8,14 @@ fn check_from(deeds: [Deed]) -> Int {
   }
 
   expect deeds.size < full_length
+  episode = episode_after(deeds)
+  expect episode.number == deeds.size + 1
+  expect episode.follows == match episode.number {
+    5 => deeds.get(3)
+    7 => deeds.get(4)
+    else => none
+  }
+
   scene = scene_after(deeds)
   sides = [scene.leaning.deed, scene.other.deed]
   expect Set.of(scene.cues.map(cue => cue.toward)) == Set.of(sides)
