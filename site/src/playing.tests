@@ -15,6 +15,9 @@ pub Ears is Speakers {
 // It ends in "A Calm Morning", with 100 people who know pride and 95 who know kin.
 pub const night_a: List<Refrain> = [:pride, :pride, :pride, :pride, :blood, :blood, :blood]
 
+// It ends the same way, by "The Offer" and "The Storm", and teaches all six refrains.
+pub const night_b: List<Refrain> = [:pride, :pride, :oath, :truth, :patience, :blood, :mercy]
+
 pub fn open_play() -> BrowserTab {
   tab = open_tab("/")
   tab.click("Raise the curtain")

@@ -1,0 +1,100 @@
+// The prompt book's notes, and how they're earned.
+import json { Json }
+import ./audience { Audience }
+import ./performance { Bookmark, Performance, after_moral, night_at, unfinished }
+import ./refrain { Refrain }
+import ./scene { Deed }
+import ./script/plot { Episode }
+import ./script/versions { Version }
+import ./show { Show }
+
+// A refrain's fit is noted if this many people know it. Fewer never sing it, however well it fits.
+pub const least_noted = 25
+
+pub type Topic = leaning | fit(Refrain) | line(Refrain)
+
+// A note only names a part of the script. What it says is looked up there.
+pub data Note { episode: Episode, topic: Topic, version: Version }
+
+Topic is Json
+Note is Json
+
+// The note that applies to the scene after these deeds.
+pub fn note_on(topic: Topic, deeds: [Deed]) -> Note {
+  episode = plot.episode_after(deeds)
+  version = match topic {
+    :leaning => versions.of_leaning(episode, deeds)
+    :fit(refrain) | :line(refrain) => versions.of_cue(episode, refrain, deeds)
+  }
+
+  Note { episode, topic, version }
+}
+
+pub type Notes { taken: Set<Note> = Set() }
+  // No note is ever lost.
+  claim every method {
+    every note in old @taken { @taken.has(note) }
+  }
+
+pub Notes is Json
+
+pub fn Notes.new() -> Notes {
+  claim every note: Note { not result.has(note) }
+
+  Notes {}
+}
+
+pub fn Notes.has(self, note: Note) -> Bool { @taken.has(note) }
+
+// Whether the decision in the night's latest scene earns this note.
+spec fn earns(night: Performance, note: Note) -> Bool {
+  act = night.acts[night.acts.size - 1]
+  note == note_on(note.topic, night.deeds()[..night.acts.size - 1]) and match note.topic {
+    :leaning => true
+    :fit(refrain) => act.audience.voices(refrain) >= 25
+    :line(refrain) => act.songs.any(song => song.cue.refrain == refrain)
+  }
+}
+
+// Notes the scene that's showing, if its decision is.
+pub fn Notes.watch(edit self, show: Show) {
+  claim every note: Note {
+    @has(note) == (old @has(note) or (show.beat == :decision and earns(show.night, note)))
+  }
+
+  if show.beat == :decision { @note_latest_scene(show.night) }
+}
+
+// Notes every scene that had one of these morals, over as many nights as they took.
+pub fn Notes.recall(edit self, lessons: [Refrain]) {
+  claim every note: Note { @has(note) == (old @has(note) or have_earned(lessons, note)) }
+
+  var night = Performance(Audience())
+  for moral in lessons {
+    night = unfinished(night)
+    @note_latest_scene(night)
+    night = after_moral(night, moral)
+  }
+}
+
+spec fn have_earned(lessons: [Refrain], note: Note) -> Bool {
+  any i in 0..lessons.size { earns(night_at(Bookmark { lessons: lessons[..i] }), note) }
+}
+
+fn Notes.note_latest_scene(edit self, night: Performance) {
+  claim every note: Note { @has(note) == (old @has(note) or earns(night, note)) }
+
+  latest = night.acts.size - 1
+  act = night.acts[latest]
+  deeds = night.deeds()
+  @taken.add(note_on(:leaning, deeds[..latest]))
+  for refrain in Refrain.all {
+    if act.audience.voices(refrain) >= least_noted {
+      @taken.add(note_on(:fit(refrain), deeds[..latest]))
+    }
+  }
+
+  for song in act.songs {
+    @taken.add(note_on(:line(song.cue.refrain), deeds[..latest]))
+  }
+}
