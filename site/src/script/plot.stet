@@ -1,7 +1,7 @@
 // Which scene follows from what has been done.
 import json { Json }
 import ../audience { weight }
-import ../scene { Deed, Scene }
+import ../scene { Choice, Deed, Scene }
 import ./exile
 import ./quarrel
 import ./reckoning
@@ -74,4 +74,11 @@ pub fn Episode.scene(self, deeds: [Deed]) -> Scene {
     :gate => reckoning.gate(has_knelt)
     :storm => reckoning.storm(has_knelt)
   }
+}
+
+const choices: List<Choice> =
+  Episode.all.map(it => it.scene([])).flat_map(it => [it.leaning, it.other])
+
+pub fn label_of(deed: Deed) -> Text {
+  choices.first_where(it => it.deed == deed)?.label else panic("every deed is in a scene")
 }

@@ -21,6 +21,7 @@ fn check_from(deeds: [Deed]) -> Int {
   expect Set.of(scene.cues.map(cue => cue.toward)) == Set.of(sides)
   expect Set.of(scene.cues.map(cue => cue.refrain)).size == scene.cues.size
   expect scene.speeches.any(speech => speech.speaker == scene.decider)
+  expect sides.map(label_of) == [scene.leaning.label, scene.other.label]
   sides.sum(side => check_from(deeds + [side]))
 }
 
