@@ -180,6 +180,13 @@ dl.shortcuts { display: grid; grid-template-columns: repeat(auto-fit, minmax(9re
   .songbook { grid-template-columns: repeat(auto-fit, minmax(15rem, 1fr)) }
 }
 
+/* On a phone, the title has a row to itself, above the buttons. */
+@media (max-width: 34rem) {
+  .playhouse > header { flex-wrap: wrap; justify-content: space-between; gap: 0; padding-top: 0.4rem }
+  .playhouse > header button:not(.icon) { padding-inline: 0.3rem; font-size: 0.9rem }
+  h1 { width: 100%; text-align: center }
+}
+
 @media (prefers-reduced-motion: reduce) {
   * { animation: none !important; transition: none !important }
 }

@@ -1,6 +1,6 @@
 // Tests of what's in sight, in windows of different sizes. They run in Chromium.
 import test_tabs { BoundingBox, BrowserTab, css, open_blank_tab, wait }
-import ./playing { Ears, hear_decision }
+import ./playing { Ears, hear_decision, play, send_home }
 import ./refrain { Refrain }
 import ./sound/speakers { Speakers }
 
@@ -109,7 +109,7 @@ test "in any window, each dialog opens at its beginning, and Escape goes back to
   set_time_limit(5m)
   (width, height) = each(windows)
   tab = open_after([:pride], width, height)
-  for button in ["Endings 0/9", "How it works", "Start over"] {
+  for button in ["Prompt book", "Endings 0/9", "How it works", "Start over"] {
     tab.click(button)
     wait(1s)
     heading = tab.bounding_box(css("dialog h2"))
@@ -117,5 +117,22 @@ test "in any window, each dialog opens at its beginning, and Escape goes back to
     tab.press("escape")
     wait(1s)
     expect tab.count(css("dialog")) == 0 and tab.is_focused(button)
+  }
+}
+
+test "in any window, the prompt book opens with the next scene's page at its top" {
+  set_time_limit(5m)
+  (width, height) = each(windows)
+  tab = open_after([], width, height)
+  play(tab, full_night[..3])
+  send_home(tab)
+  hear_decision(tab)
+  tab.press("b")
+  wait(1s)
+  top = tab.bounding_box(css(".leaves")).y
+  expect (tab.bounding_box(css(".leaf:nth-of-type(2)")).y - top).abs() < 2.0
+  expect_in_sight(tab, height, ".prompt-book footer > *", [".leaves"])
+  for part in ["html", ".prompt-book", ".leaves"] {
+    expect not tab.overflows_horizontally(css(part))
   }
 }

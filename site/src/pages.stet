@@ -5,6 +5,7 @@ import ./scene { Choice, Deed, Fit, Person }
 import ./script/ending { Ending, ending_after }
 import ./script/plot { Episode }
 import ./script/versions { Version }
+import ./show { Show }
 
 pub data Page {
   title: Text,
@@ -26,6 +27,13 @@ pub data Urge { fit: Fit, toward: Deed }
 
 pub fn has_seen(notes: Notes, episode: Episode) -> Bool {
   Version.all.any(version => notes.has(Note { episode, topic: :leaning, version }))
+}
+
+// The page that the book opens at, or none for its top.
+pub fn opening_page(notes: Notes, show: Show) -> Episode? {
+  if show.beat != :decision or show.night.ending() is not none { return none }
+  next = plot.episode_after(show.night.deeds())
+  if has_seen(notes, next) { next } else { none }
 }
 
 // This is none for a scene that hasn't been seen.

@@ -1,6 +1,7 @@
 // Steps that the page tests share.
-import test_tabs { BrowserTab, css, open_blank_tab, open_tab }
+import test_tabs { BrowserTab, css, open_blank_tab, open_tab, wait }
 import ./refrain { Refrain }
+import ./script/plot { Episode }
 import ./sound/mix { Sound }
 import ./sound/speakers { Speakers }
 
@@ -55,4 +56,28 @@ pub fn play(tab: BrowserTab, morals: [Refrain]) {
     tab.click("Sing {moral.title}")
     tab.click(css("#go-on"))
   }
+}
+
+pub fn send_home(tab: BrowserTab) {
+  tab.click("Start over")
+  wait(1s)
+  tab.click("Send them home")
+  wait(1s)
+}
+
+// Opens the prompt book, reads these parts of it, and closes it again.
+pub fn read_book(tab: BrowserTab, parts: Str) -> List<Text> {
+  tab.press("b")
+  texts = tab.texts(css(".prompt-book {parts}"))
+  tab.press("escape")
+  texts
+}
+
+pub fn read_page(tab: BrowserTab, episode: Episode, parts: Str) -> List<Text> {
+  read_book(tab, ".leaf:nth-of-type({Int(episode) + 1}) {parts}")
+}
+
+// What a page says of one refrain.
+pub fn read_notes(tab: BrowserTab, episode: Episode, refrain: Refrain) -> List<Text> {
+  read_page(tab, episode, ".entry:nth-child({Int(refrain) + 1}) dd")
 }

@@ -1,6 +1,7 @@
 // All that the page knows, and the moves that change it.
 import storage
 import widgets/dialog
+import ./notes { Notes }
 import ./performance { Bookmark }
 import ./refrain { Refrain }
 import ./save { Behind, Saved }
@@ -8,9 +9,14 @@ import ./show { Show }
 
 live saved = storage.slot("playhouse", Saved())
 
+// The notes have a slot of their own. So taking one never writes the place in the play, and a tab
+// that was opened before there was a prompt book can't drop them.
+live saved_notes = storage.slot("prompt-book", Notes())
+
 pub var show = Show(@saved.value.bookmark())
 pub live endings_seen = @saved.value.endings
 pub live is_muted = @saved.value.is_muted
+pub live notes_taken = @saved_notes.value
 
 // Whether there's anyone to send home, in this tab or in the save.
 pub live has_audience =
@@ -19,9 +25,14 @@ pub live has_audience =
 // This tab has been sent back to the lobby, because it was behind another.
 pub var has_caught_up = false
 
+pub var is_book_open = false
+
 // After a decision, the only way on is to choose a moral.
 pub fn go_on() {
-  if @show.beat == :decision { Window.focus("songbook") } else { @show.advance() }
+  if @show.beat == :decision { return Window.focus("songbook") }
+  @show.advance()
+  shown = @show
+  if shown.beat == :decision { @saved_notes.change(it => it.watch(shown)) }
 
   // An old save may now lead to a finale that no moral has reached.
   if @show.beat == :finale
@@ -61,6 +72,10 @@ pub fn play_to_same_audience() {
 }
 
 pub fn toggle_sound() { @saved.change(it => it.toggle_sound()) }
+
+pub fn open_book() { @is_book_open = true }
+
+pub fn close_book() { @is_book_open = false }
 
 // Makes a move and saves it. A tab that's behind drops it, and goes where a reload would take it.
 // If storage is blocked or full, the slot holds this tab's own moves, so it plays on alone.

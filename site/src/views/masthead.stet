@@ -5,6 +5,7 @@ import ../script/ending { Ending }
 import ../state
 import ./endings { Endings }
 import ./help { Help }
+import ./prompt_book { PromptBook }
 
 table Leaflet | label: Str | title: Str {
   endings     | "Endings"  | "Endings"
@@ -17,6 +18,7 @@ pub view Masthead() {
 
   <header id="top">
     <h1>"The Audience Knows the Words"</h1>
+    <button class="ghost" on.click={state.open_book()}>"Prompt book"</button>
     <button class="ghost" on.click={@leaflet = :endings}>
       "Endings {@seen_count}/{Ending.all.size}"
     </button>
@@ -51,5 +53,6 @@ pub view Masthead() {
       <footer><button on.click={@leaflet = none}>"Back to the play"</button></footer>
     </dialog.Dialog>
   }
+  if state.is_book_open { <PromptBook on.close={state.close_book()}/> }
   <dialog.ConfirmDialog/>
 }

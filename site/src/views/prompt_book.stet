@@ -1,0 +1,82 @@
+// The prompt book, as the player reads it.
+import widgets/dialog
+import ../pages { Page, Remark }
+import ../refrain { Refrain }
+import ../script/plot { Episode, label_of }
+import ../script/versions { Version }
+import ../state
+
+pub view PromptBook(on.close) {
+  // This is settled as the book opens, so that another tab's note can't turn the page.
+  var marked = pages.opening_page(state.notes_taken, state.show)
+  live seen_count = Episode.all.count(episode => pages.has_seen(state.notes_taken, episode))
+
+  task turn_to_mark {
+    await next_draw()
+    if @marked is not none { Window.scroll_into_view("ribbon") }
+  }
+
+  <dialog.Dialog class="prompt-book" aria-label="The prompt book" on.close={on.close()}>
+    <div class="leaves" tabindex="0" role="group" aria-label="Pages">
+      <hgroup class="flyleaf">
+        <p class="rubric">"The Dark Lamp · the chorus's copy"</p>
+        <h2 autofocus={@marked is none} tabindex="-1">"Prompt book"</h2>
+        <p class="count">"{@seen_count.with_noun("scene", "scenes")} of {Episode.all.size} seen"</p>
+      </hgroup>
+      for episode in Episode.all {
+        page = pages.page_for(state.notes_taken, state.endings_seen, episode)
+        <section class="leaf" class.unseen={page is none}>
+          if @marked == episode { <span id="ribbon">"Coming next"</span> }
+          <p class="rubric">"Scene {episode.number}"</p>
+          if page is some(seen) { <Leaf page={seen} is_marked={@marked == episode}/> }
+        </section>
+      }
+    </div>
+    <footer><button on.click={on.close()}>"Back to the play"</button></footer>
+  </dialog.Dialog>
+}
+
+view Leaf(page: Page, is_marked: Bool) {
+  <h3 autofocus={is_marked} tabindex="-1">{page.title}</h3>
+  if page.follows is some(deed) { <p class="follows">"Follows “{label_of(deed)}”"</p> }
+  <ul class="ways" aria-label="Its two deeds">
+    for way in page.ways key way.deed.name {
+      <li>
+        <b>{label_of(way.deed)}</b>
+        if way.ending is some(ending) { <span>" ends in {ending.title}"</span> }
+      </li>
+    }
+  </ul>
+  for leaning in page.leanings key leaning.version.name {
+    <p class="leaning">
+      "{page.decider.title} leans to " <b>"“{label_of(leaning.toward)}”"</b> " by {leaning.resolve}"
+      <Condition version={leaning.version}/> "."
+    </p>
+  }
+  <dl>
+    for refrain in Refrain.all {
+      remarks = page.remarks.filter(it => it.refrain == refrain)
+      <div class="entry" style.--refrain={refrain.color}>
+        <dt>{refrain.title}</dt>
+        for remark in remarks key remark.version.name { <Jotting remark={remark}/> }
+        if remarks.is_empty() { <dd class="gap">"No note yet"</dd> }
+      </div>
+    }
+  </dl>
+}
+
+view Jotting(remark: Remark) {
+  <dd>
+    if remark.urge is some(urge) {
+      "Fits {urge.fit.label} and urges " <b>"“{label_of(urge.toward)}”"</b>
+    } else {
+      "Doesn't fit"
+    }
+    <Condition version={remark.version}/> "."
+    if remark.line is some(line) { <span class="line">" “{line}”"</span> }
+  </dd>
+}
+
+view Condition(version: Version) {
+  if version != :always { " " <em>{version.condition}</em> }
+}
