@@ -27,6 +27,8 @@ pub var has_caught_up = false
 
 pub var is_book_open = false
 
+task note_the_save { recall(@show.night.bookmark()) }
+
 // After a decision, the only way on is to choose a moral.
 pub fn go_on() {
   if @show.beat == :decision { return Window.focus("songbook") }
@@ -61,7 +63,12 @@ pub action ask_to_start_over() {
 pub fn play_to_new_audience() {
   @show = Show(Bookmark {})
   @show.advance()
-  @saved.change(it => it.send_home())
+  last_place = @saved.change(it => {
+    place = it.bookmark()
+    it.send_home()
+    place
+  })
+  recall(last_place)
   Window.focus("go-on")
 }
 
@@ -77,6 +84,12 @@ pub fn open_book() { @is_book_open = true }
 
 pub fn close_book() { @is_book_open = false }
 
+// A save's morals may have been sung before there was a prompt book, or in a tab that still has none.
+// So their scenes are noted whenever this tab takes them up, or erases them.
+fn recall(place: Bookmark) {
+  if not place.lessons.is_empty() { @saved_notes.change(it => it.recall(place.lessons)) }
+}
+
 // Makes a move and saves it. A tab that's behind drops it, and goes where a reload would take it.
 // If storage is blocked or full, the slot holds this tab's own moves, so it plays on alone.
 fn move_to(take next: Show) {
@@ -84,6 +97,7 @@ fn move_to(take next: Show) {
   Window.focus("go-on")
   @saved.change(it => it.carry_on(from, next.night)) catch Behind {} {
     @show = Show(@saved.value.bookmark())
+    recall(@show.night.bookmark())
     @has_caught_up = true
     return
   }
