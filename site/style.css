@@ -144,6 +144,8 @@ footer button:not(.primary, .ghost) { border: 1px solid var(--clay); background:
 .refrain .words { display: block; font-size: clamp(0.75rem, 6.1cqw, 1.05rem); font-style: italic }
 .refrain .standing { display: flex; flex-wrap: wrap; justify-content: space-between; gap: 0 0.5rem; margin-top: 0.2rem; color: var(--faded); font-size: 0.8rem }
 .refrain .apt { color: var(--refrain); font-weight: 700 }
+.refrain .forecast { display: block; margin-top: 0.2rem; padding-top: 0.2rem; border-top: 1px dashed var(--edge); color: var(--faded); font-size: clamp(0.75rem, 5.4cqw, 0.9rem) }
+.refrain .forecast b { color: var(--cream) }
 .refrain .meter { position: absolute; bottom: 0; left: 0; height: 4px; background: var(--refrain); transition: width 2s }
 
 /* The dialogs. */

@@ -81,3 +81,6 @@ pub fn read_page(tab: BrowserTab, episode: Episode, parts: Str) -> List<Text> {
 pub fn read_notes(tab: BrowserTab, episode: Episode, refrain: Refrain) -> List<Text> {
   read_page(tab, episode, ".entry:nth-child({Int(refrain) + 1}) dd")
 }
+
+// What each card says will be done, in the songbook's order.
+pub fn forecasts(tab: BrowserTab) -> List<Text> { tab.texts(css(".forecast > *")) }

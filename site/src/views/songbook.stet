@@ -1,8 +1,11 @@
 // The refrains to choose from, each with how well the audience knows it.
 import ../audience
+import ../forecast { Forecast, forecast_for }
 import ../refrain { Refrain, words_of }
 import ../scene { Fit }
+import ../script/plot
 import ../show { Show }
+import ../state
 
 pub view Songbook(show: Show, on.choose: Refrain) {
   is_open = show.beat == :decision
@@ -21,13 +24,14 @@ pub view Songbook(show: Show, on.choose: Refrain) {
           refrain={refrain}
           voices={show.night.audience.voices(refrain)}
           is_apt={is_open and show.act().choice().moral == refrain}
+          forecast={forecast_for(state.notes_taken, show, refrain)}
         />
       </button>
     }
   </section>
 }
 
-view Card(refrain: Refrain, voices: Int, is_apt: Bool) {
+view Card(refrain: Refrain, voices: Int, is_apt: Bool, forecast: Forecast?) {
   <span class="title">{refrain.title} <kbd>"{Int(refrain) + 1}"</kbd></span>
   <span id="about-{refrain.name}" class="about">
     <span class="words">{words_of(refrain.couplet().first)}</span>
@@ -36,6 +40,11 @@ view Card(refrain: Refrain, voices: Int, is_apt: Bool) {
       <span class="fame">{fame(voices)}</span>
       if is_apt { <span class="apt">"suits this scene"</span> }
     </span>
+    match forecast {
+      some(:will_do(person, deed)) => <span class="forecast">"Next, {person.title}: " <b>{plot.label_of(deed)}</b></span>
+      some(:cannot_tell) => <span class="forecast">"Next: " <i>"Can't tell yet"</i></span>
+      none => {}
+    }
   </span>
   <span class="meter" style.width="{voices}%"></span>
 }
