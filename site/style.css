@@ -178,6 +178,7 @@ dl.shortcuts { display: grid; grid-template-columns: repeat(auto-fit, minmax(9re
   .book footer:has(.encore) { position: static }
   #last-line { scroll-margin: min(75dvh, 100dvh - 8rem) 0 8rem }
   .songbook { scroll-margin-top: 40dvh }
+  .songbook .refrain { scroll-margin-top: 50dvh }
   .open .refrain kbd { visibility: hidden }
   .songbook { grid-template-columns: repeat(auto-fit, minmax(15rem, 1fr)) }
 }

@@ -1,6 +1,6 @@
 // Tests of what's in sight, in windows of different sizes. They run in Chromium.
 import test_tabs { BoundingBox, BrowserTab, css, open_blank_tab, wait }
-import ./playing { Ears, hear_decision, play, send_home }
+import ./playing { Ears, forecasts, hear_decision, play, send_home }
 import ./refrain { Refrain }
 import ./sound/speakers { Speakers }
 
@@ -134,5 +134,30 @@ test "in any window, the prompt book opens with the next scene's page at its top
   expect_in_sight(tab, height, ".prompt-book footer > *", [".leaves"])
   for part in ["html", ".prompt-book", ".leaves"] {
     expect not tab.overflows_horizontally(css(part))
+  }
+}
+
+test "in any window, each forecast can be read while the words being sung are in sight" {
+  set_time_limit(5m)
+  (width, height) = each(windows)
+
+  // This second night has a late song in "The Wreck", and "The Keeper" has the longest forecasts.
+  tab = open_after(full_night[..5] + [:patience, :mercy, :blood], width, height)
+  topics = Refrain.all.map(it => `{"fit":"` + it.name + `"}`) + [`"leaning"`]
+  notes = topics.map(it => `{"episode":"keeper","version":"always","topic":` + it + `}`)
+  tab.store(:local, "prompt-book", `{"taken":[` + notes.join(",") + `]}`)
+  hear_decision(tab)
+  wait(1s)
+  expect tab.count(css(".forecast b")) == 6
+  tab.press("right")
+  for key in List.filled(6, "tab") + List.filled(5, "shift+tab") {
+    tab.press(key)
+    wait(500ms)
+    forecast = ".refrain:focus .forecast"
+    expect tab.count(css(forecast)) == 1
+    expect_in_sight(tab, height, forecast, [".theater", ".book footer"])
+    expect not tab.overflows_horizontally(css(forecast))
+    words = tab.bounding_box(css(".singing .lyric"))
+    expect is_on_screen(words, height) and words.height >= 12.0
   }
 }

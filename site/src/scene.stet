@@ -64,7 +64,9 @@ pub data Scene {
 }
 
 // This is none if the refrain doesn't fit the scene.
-pub fn Scene.cue_for(self, refrain: Refrain) -> Cue? { @cues.first_where(it => it.refrain == refrain) }
+pub fn Scene.cue_for(self, refrain: Refrain) -> Cue? {
+  @cues.first_where(it => it.refrain == refrain)
+}
 
 pub fn says(speaker: Person, words: Str) -> Speech { Speech { speaker, words } }
 

@@ -68,6 +68,7 @@ pub fn play_to_new_audience() {
     it.send_home()
     place
   })
+
   recall(last_place)
   Window.focus("go-on")
 }
@@ -84,8 +85,8 @@ pub fn open_book() { @is_book_open = true }
 
 pub fn close_book() { @is_book_open = false }
 
-// A save's morals may have been sung before there was a prompt book, or in a tab that still has none.
-// So their scenes are noted whenever this tab takes them up, or erases them.
+// A save's morals may have been sung before there was a prompt book, or in a tab that still has
+// none. So their scenes are noted whenever this tab takes them up, or erases them.
 fn recall(place: Bookmark) {
   if not place.lessons.is_empty() { @saved_notes.change(it => it.recall(place.lessons)) }
 }

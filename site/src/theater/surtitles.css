@@ -4,10 +4,11 @@ figcaption { position: absolute; inset: 0 0 auto; display: grid; align-content: 
 figcaption.layered { padding-bottom: 7cqh; background: linear-gradient(var(--glaze) 30%, rgb(20 14 11 / 0.82) calc(100% - 7cqh), transparent) }
 .layered p { font-size: min(2.2cqw, 3.4cqh) }
 
+/* Forecasts take room from the stage, but the words stay large enough to read. */
 p {
   margin: 0;
   color: var(--refrain);
-  font-size: min(2.6cqw, 4.1cqh);
+  font-size: max(min(2.6cqw, 4.1cqh), 0.75rem);
   font-style: italic;
   line-height: 1.25;
   text-align: center;

@@ -13,12 +13,17 @@ pub view Songbook(show: Show, on.choose: Refrain) {
   <section id="songbook" class="songbook" class.open={is_open} aria-label="Refrains" tabindex="-1">
     for refrain in Refrain.all {
       <button
+        id="card-{refrain.name}"
         class="plain refrain"
         aria-label="Sing {refrain.title}"
         aria-describedby="about-{refrain.name}"
         disabled={not is_open}
         style.--refrain={refrain.color}
         on.click={on.choose(refrain)}
+        on.keyup={
+          // The browser would leave a card half out of the window, and its forecast with it.
+          if event.key == "Tab" { Window.scroll_into_view("card-{refrain.name}") }
+        }
       >
         <Card
           refrain={refrain}
@@ -41,7 +46,9 @@ view Card(refrain: Refrain, voices: Int, is_apt: Bool, forecast: Forecast?) {
       if is_apt { <span class="apt">"suits this scene"</span> }
     </span>
     match forecast {
-      some(:will_do(person, deed)) => <span class="forecast">"Next, {person.title}: " <b>{plot.label_of(deed)}</b></span>
+      some(:will_do(person, deed)) => <span class="forecast">
+        "Next, {person.title}: " <b>{plot.label_of(deed)}</b>
+      </span>
       some(:cannot_tell) => <span class="forecast">"Next: " <i>"Can't tell yet"</i></span>
       none => {}
     }
