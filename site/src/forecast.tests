@@ -1,4 +1,4 @@
-import test_tabs { BrowserTab, css }
+import test_tabs { BrowserTab, css, open_tab }
 import ./playing {
   Ears, forecasts, hear_decision, night_b, open_play, open_saved, play, read_notes, read_page,
   send_home,
@@ -22,6 +22,12 @@ fn sing_and_go_on(tab: BrowserTab, moral: Refrain) {
   tab.click("Next scene")
   expect forecasts(tab).is_empty()
   hear_decision(tab)
+}
+
+fn flip_switch(tab: BrowserTab) {
+  tab.press("b")
+  tab.click("Forecasts")
+  tab.press("escape")
 }
 
 test "a newcomer's first night has no forecasts" {
@@ -74,6 +80,26 @@ test "the cards tell more with each audience, but only from notes that apply ton
   expect forecasts(tab) == ["Let him in", unknown, unknown, unknown, unknown, "Let him in"]
   expect read_notes(tab, :knock, :oath)
     == ["Fits fairly well and urges “Bolt the door” if Theron hasn't sworn to kill Lykos."]
+
+  flip_switch(tab)
+  tab.reload()
+  tab.click("Carry on with scene 3")
+  hear_decision(tab)
+  expect forecasts(tab).is_empty()
+  flip_switch(tab)
+  expect forecasts(tab) == ["Let him in", unknown, unknown, unknown, unknown, "Let him in"]
+}
+
+test "tabs share the switch, which puts none behind and stops no notes" {
+  tab = open_play()
+  other = open_tab("/")
+  play(tab, [:pride])
+  flip_switch(other)
+  play(tab, [:pride])
+  expect tab.texts(css("h2")) == ["The Keeper"]
+  tab.press("b")
+  expect not tab.is_checked("Forecasts")
+  expect tab.texts(css(".leaf h3")) == ["The Feast", "The Wreck"]
 }
 
 test "the cards say nothing once the play is over, even at the feast" {

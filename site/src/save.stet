@@ -12,6 +12,7 @@ pub type Saved {
   is_new_night: Bool = false,
   pub readonly endings: List<Ending> = [],
   pub readonly is_muted: Bool = false,
+  pub readonly shows_forecasts: Bool = true,
 }
   // No ending is ever lost.
   claim every method {
@@ -59,3 +60,5 @@ pub fn Saved.send_home(edit self) {
 }
 
 pub fn Saved.toggle_sound(edit self) { @is_muted = not @is_muted }
+
+pub fn Saved.set_forecasts(edit self, is_on: Bool) { @shows_forecasts = is_on }

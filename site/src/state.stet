@@ -16,6 +16,7 @@ live saved_notes = storage.slot("prompt-book", Notes())
 pub var show = Show(@saved.value.bookmark())
 pub live endings_seen = @saved.value.endings
 pub live is_muted = @saved.value.is_muted
+pub live shows_forecasts = @saved.value.shows_forecasts
 pub live notes_taken = @saved_notes.value
 
 // Whether there's anyone to send home, in this tab or in the save.
@@ -80,6 +81,8 @@ pub fn play_to_same_audience() {
 }
 
 pub fn toggle_sound() { @saved.change(it => it.toggle_sound()) }
+
+pub fn set_forecasts(is_on: Bool) { @saved.change(it => it.set_forecasts(is_on)) }
 
 pub fn open_book() { @is_book_open = true }
 

@@ -25,7 +25,7 @@
 :is(h2, h3) { color: inherit; font-weight: 400; line-height: 1.15; outline: none }
 h2 { font-size: 2.2rem }
 h3 { font-size: 1.6rem }
-footer { display: flex; flex-flow: row nowrap; align-items: center; justify-content: end; padding: 0 0.3rem 0.1rem }
+footer { display: flex; flex-flow: row nowrap; align-items: center; justify-content: space-between; padding: 0 0.3rem 0.1rem }
 
 .leaves { overflow-y: auto; overscroll-behavior: contain; color: var(--ink); line-height: 1.35; scrollbar-color: #a8703f transparent }
 

@@ -32,7 +32,13 @@ pub view PromptBook(on.close) {
         </section>
       }
     </div>
-    <footer><button on.click={on.close()}>"Back to the play"</button></footer>
+    <footer>
+      <label>
+        <input type="checkbox" role="switch" checked={state.shows_forecasts} on.change={state.set_forecasts(checked)}/>
+        "Forecasts"
+      </label>
+      <button on.click={on.close()}>"Back to the play"</button>
+    </footer>
   </dialog.Dialog>
 }
 
