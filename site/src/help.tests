@@ -21,9 +21,9 @@ test "the help gives every number that the rules go by, and no other" {
   tab.click("How it works")
   words = tab.texts(css(".help p")).join(" ").replace(",", "").replace(".", "")
   (seats, lesson, apt_lesson, joiners, forgetters) = (100, 25, 35, 10, 5)
-  (least_weight, late_singers) = (75, 25)
+  (least_weight, late_singers, least_noted) = (75, 25, 25)
   expect words.split(' ').list().filter_map(word => word.to_int())
-    == [seats, lesson, apt_lesson, joiners, forgetters, least_weight, late_singers]
+    == [seats, lesson, apt_lesson, joiners, forgetters, least_weight, late_singers, least_noted]
 }
 
 test "the help says that half of the audience forgets between nights" {
@@ -33,4 +33,16 @@ test "the help says that half of the audience forgets between nights" {
     css(".help"),
     "half of those who knew each refrain still know it, rounded down",
   )
+}
+
+test "the help explains the prompt book, and the key that it gives works from there" {
+  tab = open_play()
+  tab.click("How it works")
+  expect tab.has_text(css(".help"), "each refrain that at least 25 people knew")
+  expect tab.has_text(css(".help"), "A switch in the book turns these forecasts off.")
+  expect tab.has_text(css("dl.shortcuts"), "Prompt book")
+  tab.press("b")
+  expect tab.texts(css("dialog h2")) == ["Prompt book"] and tab.is_focused(css("dialog h2"))
+  tab.press("escape")
+  expect tab.count(css("dialog")) == 0 and tab.is_focused("How it works")
 }

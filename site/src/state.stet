@@ -55,7 +55,7 @@ pub fn sing(moral: Refrain) {
 pub action ask_to_start_over() {
   skip if running
 
-  detail = "The play starts again, for people who know none of your songs. You keep your endings."
+  detail = "The play starts again, for people who know none of your songs. You keep your endings and your prompt book."
   if await dialog.confirm("Send this audience home?", detail: detail, accept: "Send them home") {
     play_to_new_audience()
   }

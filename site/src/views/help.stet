@@ -2,6 +2,7 @@
 import widgets/shortcuts
 import ../audience { apt_lesson, forgetters, joiners, late_singers, least_urge, lesson, seats }
 import ../keys
+import ../notes { least_noted }
 
 pub view Help() {
   <div class="help">
@@ -20,6 +21,14 @@ pub view Help() {
     <p>
       <b>"The characters listen. "</b>
       "Each leans one way, and takes a song to mean what they like. They change their mind if the other side weighs more. Nothing that's sung after a decision can alter it."
+    </p>
+    <p>
+      <b>"Your prompt book takes notes. "</b>
+      "At each decision, it notes how the character leaned, how each refrain that at least {least_noted} people knew fits the scene, and what the character made of each song. A note that depends on an earlier deed says so, and applies only on such a night. You keep the book when the audience goes home."
+    </p>
+    <p>
+      <b>"The cards look ahead. "</b>
+      "If the book has tonight's leaning for the next scene, each card says what will be done there if you sing it. It can't tell until every refrain that so many would then know has a note that applies. A switch in the book turns these forecasts off."
     </p>
   </div>
   <shortcuts.Sheet commands={keys.commands}/>

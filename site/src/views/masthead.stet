@@ -1,6 +1,8 @@
 // The title, and the buttons that aren't part of the play.
 import icons { Icon }
 import widgets/dialog
+import widgets/shortcuts
+import ../keys
 import ../script/ending { Ending }
 import ../state
 import ./endings { Endings }
@@ -14,7 +16,15 @@ table Leaflet | label: Str | title: Str {
 
 pub view Masthead() {
   var leaflet: Leaflet? = none
+  var listener = shortcuts.Listener()
   live seen_count = Ending.all.count(ending => state.endings_seen.has(ending))
+
+  // A dialog keeps its keys from the play, but the prompt book opens at any time.
+  fn turn_to_book(event: KeyEvent) {
+    if @listener.press(event, keys.commands) != some(:open_book) { return }
+    @leaflet = none
+    state.open_book()
+  }
 
   <header id="top">
     <h1>"The Audience Knows the Words"</h1>
@@ -43,7 +53,11 @@ pub view Masthead() {
     </button>
   </header>
   if @leaflet is some(leaflet) {
-    <dialog.Dialog aria-label={leaflet.label} on.close={@leaflet = none}>
+    <dialog.Dialog
+      aria-label={leaflet.label}
+      on.close={@leaflet = none}
+      on.keydown={turn_to_book(event)}
+    >
       // If the focus started on the button, it would scroll a long leaflet to its end.
       <h2 autofocus tabindex="-1">{leaflet.title}</h2>
       match leaflet {

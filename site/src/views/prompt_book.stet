@@ -34,7 +34,12 @@ pub view PromptBook(on.close) {
     </div>
     <footer>
       <label>
-        <input type="checkbox" role="switch" checked={state.shows_forecasts} on.change={state.set_forecasts(checked)}/>
+        <input
+          type="checkbox"
+          role="switch"
+          checked={state.shows_forecasts}
+          on.change={state.set_forecasts(checked)}
+        />
         "Forecasts"
       </label>
       <button on.click={on.close()}>"Back to the play"</button>

@@ -29,7 +29,13 @@ pub view Songbook(show: Show, on.choose: Refrain) {
           refrain={refrain}
           voices={show.night.audience.voices(refrain)}
           is_apt={is_open and show.act().choice().moral == refrain}
-          forecast={if state.shows_forecasts { forecast_for(state.notes_taken, show, refrain) } else { none }}
+          forecast={
+            if state.shows_forecasts {
+              forecast_for(state.notes_taken, show, refrain)
+            } else {
+              none
+            }
+          }
         />
       </button>
     }
