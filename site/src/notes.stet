@@ -67,18 +67,26 @@ pub fn Notes.watch(edit self, show: Show) {
 
 // Notes every scene that had one of these morals, over as many nights as they took.
 pub fn Notes.recall(edit self, lessons: [Refrain]) {
-  claim every note: Note { @has(note) == (old @has(note) or have_earned(lessons, note)) }
+  claim every note: Note {
+    @has(note) == (old @has(note) or have_earned(lessons, lessons.size, note))
+  }
 
   var night = Performance(Audience())
-  for moral in lessons {
+  for i, moral in lessons {
+    invariant identical(night, night_at(Bookmark { lessons: lessons[..i], is_new_night: false }))
+    invariant every note: Note {
+      @has(note) == (old @has(note) or have_earned(lessons, i, note))
+    }
+
     night = unfinished(night)
     @note_latest_scene(night)
     night = after_moral(night, moral)
   }
 }
 
-spec fn have_earned(lessons: [Refrain], note: Note) -> Bool {
-  any i in 0..lessons.size { earns(night_at(Bookmark { lessons: lessons[..i] }), note) }
+// Whether the note was earned in a scene that had one of the first `count` morals.
+spec fn have_earned(lessons: [Refrain], count: Int, note: Note) -> Bool {
+  any i in 0..count { earns(night_at(Bookmark { lessons: lessons[..i] }), note) }
 }
 
 fn Notes.note_latest_scene(edit self, night: Performance) {
@@ -87,14 +95,8 @@ fn Notes.note_latest_scene(edit self, night: Performance) {
   latest = night.acts.size - 1
   act = night.acts[latest]
   deeds = night.deeds()
+  known = Refrain.all.filter(refrain => act.audience.voices(refrain) >= least_noted)
   @taken.add(note_on(:leaning, deeds[..latest]))
-  for refrain in Refrain.all {
-    if act.audience.voices(refrain) >= least_noted {
-      @taken.add(note_on(:fit(refrain), deeds[..latest]))
-    }
-  }
-
-  for song in act.songs {
-    @taken.add(note_on(:line(song.cue.refrain), deeds[..latest]))
-  }
+  @taken.extend(known.map(refrain => note_on(:fit(refrain), deeds[..latest])))
+  @taken.extend(act.songs.map(song => note_on(:line(song.cue.refrain), deeds[..latest])))
 }
