@@ -1,11 +1,14 @@
 // Compares the play with a plain model of README.md's rules. They share only the script, so don't
 // have the model call the rules' code or use its constants.
 import test_tabs { BrowserTab, css, wait }
+import ./forecast { forecast_for }
+import ./notes { Notes }
+import ./pages { page_for }
 import ./playing { Ears, open_play }
 import ./refrain { Refrain }
 import ./scene { Choice, Cue, Deed, Fit }
 import ./script/ending { ending_after }
-import ./script/plot
+import ./script/plot { Episode }
 import ./show { Show }
 import ./performance { Bookmark }
 import ./sound/mix { Clip }
@@ -100,6 +103,87 @@ test "the rules agree with the model, night after night" (morals: [Refrain; 24])
       show.play_again()
       model.come_back()
     }
+  }
+}
+
+// The model's prompt book holds what was seen, and knows nothing of versions. A note applies on any
+// night when it's true.
+type Fact =
+  | leans(title: Text, toward: Deed, resolve: u8)
+  | fits(title: Text, refrain: Refrain, how: (Fit, Deed)?)
+  | says(title: Text, refrain: Refrain, how: (Fit, Deed)?, line: Text)
+
+// What the next scene's decision shows. The leaning comes first.
+fn Model.facts(self) -> List<Fact> {
+  scene = plot.scene_after(@deeds)
+  songs = @forecast().songs
+  var facts: List<Fact> = [:leans(scene.title, scene.leaning.deed, scene.resolve)]
+  for i, refrain in Refrain.all {
+    cue = scene.cues.first_where(it => it.refrain == refrain)
+    how = cue.map(it => (it.fit, it.toward))
+    if @knowers[i] >= 25 { facts.push(:fits(scene.title, refrain, how)) }
+    if songs.has(refrain) and cue is some(sung) {
+      facts.push(:says(scene.title, refrain, how, sung.thought))
+    }
+  }
+
+  facts
+}
+
+fn facts_on_pages(notes: Notes) -> List<Fact> {
+  var facts = List<Fact>()
+  for page in Episode.all.filter_map(episode => page_for(notes, [], episode)) {
+    for it in page.leanings { facts.push(:leans(page.title, it.toward, it.resolve)) }
+
+    for it in page.remarks {
+      how = it.urge.map(urge => (urge.fit, urge.toward))
+      facts.push(:fits(page.title, it.refrain, how))
+      if it.line is some(line) { facts.push(:says(page.title, it.refrain, how, line)) }
+    }
+  }
+
+  facts
+}
+
+fn expect_forecasts(notes: Notes, show: Show, model: Model, seen: Set<Fact>) {
+  for moral in Refrain.all {
+    var then = copy model
+    then.sing(moral)
+    said = forecast_for(notes, show, moral)
+    if then.is_over() or not seen.has(then.facts()[0]) {
+      expect said is none
+    } else if then.facts().any(fact => fact is :fits(_, _, _) and not seen.has(fact)) {
+      expect said == some(:cannot_tell)
+    } else {
+      expect said
+        == some(:will_do(plot.scene_after(then.deeds).decider, then.forecast().choice.deed))
+    }
+  }
+}
+
+test "the pages and the forecasts agree with the model" (audiences: [[Refrain; 16]; 3]) {
+  set_time_limit(5m)
+  var notes = Notes(), recalled = Notes(), seen = Set<Fact>()
+  for morals in audiences {
+    var show = Show(Bookmark {}), model = Model {}
+    for moral in morals {
+      while show.beat != :decision {
+        show.play_again()
+        show.advance()
+        notes.watch(show)
+      }
+
+      seen.extend(model.facts())
+      written = facts_on_pages(notes)
+      expect written.size == seen.size and Set.of(written) == seen
+      expect_forecasts(notes, show, model, seen)
+      show.sing(moral)
+      model.sing(moral)
+      if model.is_over() { model.come_back() }
+    }
+
+    recalled.recall(morals)
+    expect recalled == notes
   }
 }
 
