@@ -1,4 +1,5 @@
-// Turns a beat of the show into the sounds to play, and says when and how loudly.
+// Turns a beat of the show, or a song from the prompt book, into the sounds to play, and says when
+// and how loudly.
 import ../music
 import ../refrain { Refrain }
 import ../score { Part, Round }
@@ -39,9 +40,7 @@ pub fn sounds_for(show: Show) -> List<Sound> {
     invariant identical(songs_in(sounds), songs_due(rounds[..i]))
 
     at = music.seconds(i * music.eighths_in_round)
-
-    // A singer starts a consonant early, so that the vowel lands on the beat with the lyre.
-    sounds.push(Sound { clip: :ground, at: at + mouth.consonant_seconds, volume: 0.3 })
+    sounds.push(lyre(at))
     for part in round.parts { sounds.push(voice(part, at)) }
   }
 
@@ -55,6 +54,18 @@ pub fn sounds_for(show: Show) -> List<Sound> {
   }
 
   sounds
+}
+
+// A note doesn't say how many sang, and tonight's audience may not be the one that did.
+const remembered_voices = 50
+
+pub fn sounds_from_book(refrain: Refrain) -> List<Sound> {
+  // It's the lyre and that one refrain, sung once and at once, in the audience's voices.
+  claim result.size == 2 and result[0].clip == :ground
+  claim result[1].clip == :song(refrain, :crowd) and result[1].at == 0.0
+  claim every sound in result { 0.15 <= sound.volume <= 1.0 }
+
+  [lyre(0.0), voice(Part { refrain, singers: :audience(remembered_voices) }, 0.0)]
 }
 
 spec fn songs_in(sounds: [Sound]) -> [(Clip, F64)] {
@@ -73,6 +84,11 @@ spec fn songs_due(rounds: [Round]) -> [(Clip, F64)] {
 
 spec fn clip_of(part: Part) -> Clip {
   :song(part.refrain, if part.singers == :chorus { :trained } else { :crowd })
+}
+
+// A singer starts a consonant early, so that the vowel lands on the beat with the lyre.
+fn lyre(at: F64) -> Sound {
+  Sound { clip: :ground, at: at + mouth.consonant_seconds, volume: 0.3 }
 }
 
 // More people are louder, and each refrain is heard from the part of the house that it began in.

@@ -1,3 +1,4 @@
+import ../performance { Bookmark }
 import ../score { Singers }
 
 test "a song's clip has the refrain and the singers that it names" {
@@ -25,4 +26,18 @@ test "the chorus is in the middle, and each refrain has its own place in the hou
   expect Refrain.all.all(refrain => sound_of(refrain, :audience(50)).pan.abs() < 1.0)
   expect Refrain.all.sorted_by(refrain => sound_of(refrain, :audience(50)).pan)
     == [:oath, :mercy, :pride, :truth, :patience, :blood]
+}
+
+test "a song from the book sounds as it does in the play, but for how many sing it" {
+  var show = Show(Bookmark { lessons: [:pride], is_new_night: false })
+  while show.beat != :songs { show.advance() }
+
+  played = sounds_for(show)
+  expect sounds_from_book(:pride)
+    == [played[0], Sound { ..played[1], volume: sound_of(:pride, :audience(50)).volume }]
+}
+
+test "each refrain is heard from the book as if 50 people sang it" {
+  refrain = each(Refrain.all)
+  expect sounds_from_book(refrain)[1..] == [sound_of(refrain, :audience(50))]
 }
