@@ -18,9 +18,11 @@ import ./views/songbook { Songbook }
 
 with Speakers = WebAudio {}
 
-// The speakers are only ever given the sounds of a show's score.
+// The speakers are only ever given the sounds of a show's score, a song from the book, or silence.
 claim before Speakers.play(sounds) {
-  any mix.sounds_for(_) returned made { identical(made, sounds) }
+  (any mix.sounds_for(_) returned made { identical(made, sounds) })
+    or (any mix.sounds_from_book(_) returned made { identical(made, sounds) })
+    or sounds.is_empty()
 }
 
 claim never uses web_audio.play except [Speakers.play]

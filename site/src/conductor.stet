@@ -1,6 +1,9 @@
-// Plays the score of the current beat, and keeps time through it.
+// Plays the score of the current beat, or a song from the prompt book, and keeps time through it.
 import ./music
+import ./refrain { Refrain }
 import ./score { Part }
+import ./script/plot { Episode }
+import ./script/versions { Version }
 import ./sound/mix
 import ./sound/speakers { Speakers }
 import ./state
@@ -9,8 +12,20 @@ const round_time = Duration.from_ms(music.eighths_in_round * music.ms_in_eighth)
 
 live rounds = score.rounds_for(state.show)
 
+// One of the lines in the prompt book.
+pub data Line { episode: Episode, refrain: Refrain, version: Version }
+
+// The play and the book take turns at the speakers. The lyre rings on after a line's song, so it's
+// still the book's turn then.
+type Turn = round(Int) | after_rounds | line(Line) | after_line
+
+var turn = Turn.after_rounds
+
 // This is the round that's being sung, if any is.
-pub var round: Int? = none
+pub live round: Int? = if @turn is :round(index) { index } else { none }
+
+// This is the line whose song is being sung, if any is.
+pub live line: Line? = if @turn is :line(sung) { sung } else { none }
 
 // The last round's parts stay here once it's over, so that their words can still be read.
 pub live parts: List<Part> = @rounds.get(@round else @rounds.size - 1)?.parts else []
@@ -25,11 +40,38 @@ task keep_time {
 
   Speakers.play(mix.sounds_for(state.show))
   for index in 0..@rounds.size {
-    @round = index
+    @turn = :round(index)
     await sleep(round_time)
   }
 
-  @round = none
+  @turn = :after_rounds
+}
+
+pub fn sing_line(line: Line) {
+  if @turn is :round(_) or not state.is_book_open { return }
+  Speakers.play(mix.sounds_from_book(line.refrain))
+  @turn = :line(line)
+}
+
+// Fades out the book's song, and leaves the play's sounds alone.
+pub fn stop_line() {
+  if @turn is not :line(_) | :after_line { return }
+  Speakers.play([])
+  @turn = :after_rounds
+}
+
+task time_line {
+  run while @line is not none
+  restart on @line
+
+  await sleep(round_time)
+  @turn = :after_line
+}
+
+task stop_at_close {
+  run while not state.is_book_open
+
+  stop_line()
 }
 
 task follow_mute {

@@ -28,7 +28,7 @@ test "a scene gets its page when its decision is shown" {
   expect read_book(tab, "h3") == ["The Feast", "The Wreck"]
   expect read_page(tab, :wreck, ".leaning") == ["Theron leans to “Swear to kill Lykos” by 70."]
   expect read_notes(tab, :wreck, :pride) == [
-    "Fits perfectly and urges “Only send him away”. “A great oath, before all these people? The gods have noticed me enough.”",
+    "Fits perfectly and urges “Only send him away”. “A great oath, before all these people? The gods have noticed me enough.” Hear it",
   ]
 }
 

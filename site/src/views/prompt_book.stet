@@ -1,7 +1,9 @@
 // The prompt book, as the player reads it.
+import icons { Icon }
 import widgets/dialog
+import ../conductor { Line }
 import ../pages { Page, Remark }
-import ../refrain { Refrain }
+import ../refrain { Refrain, words_of }
 import ../script/plot { Episode, label_of }
 import ../script/versions { Version }
 import ../state
@@ -28,7 +30,7 @@ pub view PromptBook(on.close) {
         <section class="leaf" class.unseen={page is none}>
           if @marked == episode { <span id="ribbon">"Coming next"</span> }
           <p class="rubric">"Scene {episode.number}"</p>
-          if page is some(seen) { <Leaf page={seen} is_marked={@marked == episode}/> }
+          if page is some(seen) { <Leaf episode={episode} page={seen} is_marked={@marked == episode}/> }
         </section>
       }
     </div>
@@ -47,7 +49,7 @@ pub view PromptBook(on.close) {
   </dialog.Dialog>
 }
 
-view Leaf(page: Page, is_marked: Bool) {
+view Leaf(episode: Episode, page: Page, is_marked: Bool) {
   <h3 autofocus={is_marked} tabindex="-1">{page.title}</h3>
   if page.follows is some(deed) { <p class="follows">"Follows “{label_of(deed)}”"</p> }
   <ul class="ways" aria-label="Its two deeds">
@@ -69,14 +71,14 @@ view Leaf(page: Page, is_marked: Bool) {
       remarks = page.remarks.filter(it => it.refrain == refrain)
       <div class="entry" style.--refrain={refrain.color}>
         <dt>{refrain.title}</dt>
-        for remark in remarks key remark.version.name { <Jotting remark={remark}/> }
+        for remark in remarks key remark.version.name { <Jotting episode={episode} remark={remark}/> }
         if remarks.is_empty() { <dd class="gap">"No note yet"</dd> }
       </div>
     }
   </dl>
 }
 
-view Jotting(remark: Remark) {
+view Jotting(episode: Episode, remark: Remark) {
   <dd>
     if remark.urge is some(urge) {
       "Fits {urge.fit.label} and urges " <b>"“{label_of(urge.toward)}”"</b>
@@ -84,8 +86,34 @@ view Jotting(remark: Remark) {
       "Doesn't fit"
     }
     <Condition version={remark.version}/> "."
-    if remark.line is some(line) { <span class="line">" “{line}”"</span> }
+    if remark.line is some(line) {
+      <span class="line">" “{line}”"</span>
+      <Reprise line={Line { episode, refrain: remark.refrain, version: remark.version }}/>
+    }
   </dd>
+}
+
+// The button that sings a line's refrain, and its words while they're sung.
+view Reprise(line: Line) {
+  is_sung = conductor.line == line
+  label = if is_sung { "Stop" } else { "Hear it" }
+
+  <div class="reprise">
+    <button
+      class="small"
+      aria-label="{label}: {line.refrain.title}"
+      disabled={conductor.round is not none}
+      on.click={if is_sung { conductor.stop_line() } else { conductor.sing_line(line) }}
+    >
+      <Icon name={if is_sung { icons.square } else { icons.music }}/> {label}
+    </button>
+    if is_sung {
+      <p class="verse">
+        <span>{words_of(line.refrain.couplet().first)}</span> " "
+        <span>{words_of(line.refrain.couplet().second)}</span>
+      </p>
+    }
+  </div>
 }
 
 view Condition(version: Version) {

@@ -1,0 +1,195 @@
+// Tests of hearing a song again from the prompt book.
+import test_tabs { BrowserTab, css, open_tab, wait }
+import ./playing { Ears, hear_decision, knowers, night_b, open_play, open_saved, play, send_home }
+import ./refrain { Refrain }
+import ./script/plot { Episode }
+import ./sound/mix { Clip }
+import ./sound/speakers { Speakers }
+
+with test_tabs, Speakers = Ears {}
+
+const pride_words = "Stand tall, and call the lightning down. Make no great show before the town."
+const haste_words = "Wait for morning. Let it be. Morning calms the wildest sea."
+
+const pride_song: List<Clip> = [:ground, :song(:pride, :crowd)]
+const haste_song: List<Clip> = [:ground, :song(:patience, :crowd)]
+const fade: List<Clip> = []
+
+// All that the speakers have been given, after their first `count` calls.
+fn heard_since(count: Int) -> List<List<Clip>> {
+  Speakers.play.calls[count..].map(call => call.args.sounds.map(sound => sound.clip))
+}
+
+fn button_at(episode: Episode, refrain: Refrain) -> Text {
+  css(".leaf:nth-of-type({Int(episode) + 1}) .entry:nth-child({Int(refrain) + 1}) button")
+}
+
+fn labels(tab: BrowserTab) -> List<Text> { tab.texts(css(".leaf button")) }
+
+fn words(tab: BrowserTab) -> List<Text> { tab.texts(css(".verse")) }
+
+fn saved(tab: BrowserTab) -> List<Text?> {
+  tab.stored_keys(:local).map(key => tab.stored(:local, key))
+}
+
+// Sings Pride, and opens the book at the decision in "The Wreck".
+fn open_at_wreck() -> BrowserTab {
+  tab = open_play()
+  play(tab, [:pride])
+  hear_decision(tab)
+  tab.press("b")
+  tab
+}
+
+test "the house sings a line's refrain once, with its words, and nobody learns it" {
+  tab = open_at_wreck()
+  start = Speakers.play.calls.size
+  expect labels(tab) == ["Hear it"] and words(tab).is_empty()
+  tab.click(button_at(:wreck, :pride))
+  wait(7600ms)
+  expect tab.texts(css("dd:has(.line) .verse")) == [pride_words]
+  expect labels(tab) == ["Stop"] and tab.name_of(css(".leaf button")) == "Stop: Against pride"
+  expect tab.count(css(".singing")) == 0
+  wait(200ms)
+  expect labels(tab) == ["Hear it"] and words(tab).is_empty()
+  wait(10s)
+  expect heard_since(start) == [pride_song]
+
+  tab.click("Back to the play")
+  expect knowers(tab) == [35, 0, 0, 0, 0, 0]
+  tab.click("Sing Against pride")
+  expect knowers(tab) == [70, 0, 0, 0, 0, 0]
+}
+
+test "Stop fades the song, it starts afresh, and closing the book fades it too" {
+  tab = open_play()
+  play(tab, [:pride, :pride])
+  start = Speakers.play.calls.size
+  tab.press("b")
+  tab.click("Hear it: Against pride")
+  wait(2s)
+  tab.click("Stop: Against pride")
+  expect heard_since(start) == [pride_song, fade] and words(tab).is_empty()
+  tab.click("Hear it: Against pride")
+  wait(each(2s, 7s))
+  expect words(tab) == [pride_words]
+  if each(false, true) { tab.click("Back to the play") } else { tab.press("escape") }
+  expect tab.count(css("dialog")) == 0
+  expect heard_since(start) == [pride_song, fade, pride_song, fade]
+
+  tab.press("b")
+  expect labels(tab) == ["Hear it"] and words(tab).is_empty()
+  tab.press("escape")
+  expect Speakers.play.calls.size == start + 4
+}
+
+test "closing the book fades the lyre that rings on after the words" {
+  tab = open_at_wreck()
+  start = Speakers.play.calls.size
+  tab.click("Hear it: Against pride")
+  wait(7800ms)
+  tab.press("escape")
+  expect heard_since(start) == [pride_song, fade]
+}
+
+test "the play's song isn't cut short, and a line that's heard after it sways nobody" {
+  tab = open_play()
+  play(tab, [:pride, :blood])
+  start = Speakers.play.calls.size
+  tab.click("Listen to the house")
+  for key in ["b", "escape", "b"] { tab.press(key) }
+
+  wait(7600ms)
+  expect labels(tab) == ["Hear it"] and tab.is_disabled("Hear it: Against pride")
+  wait(200ms)
+  tab.click("Hear it: Against pride")
+  wait(8s)
+  expect heard_since(start) == [[:ground, :song(:blood, :crowd)], pride_song]
+
+  tab.press("escape")
+  tab.click("Let Melitta decide")
+  expect tab.texts(css(".weight")) == ["60", "105"]
+  expect tab.texts(css(".chosen .deed")) == ["Tell Ione everything (chosen)"]
+}
+
+test "after the finale's six rounds, one line is sung at a time, and the finale stays over" {
+  tab = open_play()
+  play(tab, night_b)
+  start = Speakers.play.calls.size
+  tab.press("b")
+  expect labels(tab) == List.filled(5, "Hear it")
+  for episode in [Episode.wreck, :offer, :apology, :storm] {
+    expect tab.name_of(button_at(episode, :pride)) == "Hear it: Against pride"
+  }
+
+  expect tab.name_of(button_at(:storm, :patience)) == "Hear it: Against haste"
+  for _ in 0..46 {
+    wait(1s)
+    expect tab.count(css(".leaf button:disabled")) == 5
+  }
+
+  wait(200ms)
+  tab.click(button_at(:wreck, :pride))
+  expect labels(tab) == ["Stop", "Hear it", "Hear it", "Hear it", "Hear it"]
+  wait(2s)
+  tab.click(button_at(:storm, :patience))
+  wait(7600ms)
+  expect labels(tab) == ["Hear it", "Hear it", "Hear it", "Hear it", "Stop"]
+  expect words(tab) == [haste_words]
+  wait(200ms)
+  expect words(tab).is_empty() and heard_since(start) == [pride_song, haste_song]
+
+  tab.press("escape")
+  wait(10s)
+  expect heard_since(start) == [pride_song, haste_song, fade] and tab.count(css(".singing")) == 0
+}
+
+test "another line of the same refrain starts it afresh, even on the same page" {
+  // "The Knock" has a line for Word if Theron has sworn, and another if he hasn't.
+  tab = open_saved([])
+  notes = ["sworn", "not_sworn"].flat_map(
+    version => ["fit", "line"].map(
+      topic => `{"episode":"knock","version":"` + version + `","topic":{"` + topic + `":"oath"}}`
+    )
+  )
+  leaning = `{"episode":"knock","version":"told","topic":"leaning"}`
+  tab.store(:local, "prompt-book", `{"taken":[` + (notes + [leaning]).join(",") + `]}`)
+  tab.press("b")
+  start = Speakers.play.calls.size
+  tab.click(css("dd:first-of-type button"))
+  wait(5s)
+  expect labels(tab) == ["Stop", "Hear it"]
+  tab.click(css("dd:last-of-type button"))
+  wait(7s)
+  expect labels(tab) == ["Hear it", "Stop"]
+  expect heard_since(start) == List.filled(2, [Clip.ground, :song(:oath, :crowd)])
+}
+
+test "another tab hears nothing, finds the save as it was, and isn't put behind" {
+  first = open_at_wreck()
+  second = open_tab("/")
+  second.click("Carry on with scene 2")
+  hear_decision(second)
+  before = (saved(first), second.screen())
+  start = Speakers.play.calls.size
+  first.click("Hear it: Against pride")
+  wait(1s)
+  expect heard_since(start) == [pride_song] and (saved(first), second.screen()) == before
+
+  second.click("Sing Stand by kin")
+  expect second.is_visible("Next scene") and second.count(css(".moved-on")) == 0
+  expect words(first) == [pride_words] and first.is_enabled("Stop: Against pride")
+}
+
+test "a line can be heard once its audience has gone home, and the new one learns nothing" {
+  tab = open_at_wreck()
+  tab.press("escape")
+  send_home(tab)
+  start = Speakers.play.calls.size
+  tab.press("b")
+  tab.click("Hear it: Against pride")
+  expect heard_since(start) == [pride_song] and tab.count(css(".singing")) == 0
+  wait(8s)
+  tab.press("escape")
+  expect knowers(tab) == [0, 0, 0, 0, 0, 0]
+}
