@@ -28,6 +28,8 @@ fn labels(tab: BrowserTab) -> List<Text> { tab.texts(css(".leaf button")) }
 
 fn words(tab: BrowserTab) -> List<Text> { tab.texts(css(".verse")) }
 
+fn reason(tab: BrowserTab) -> Text { tab.texts(css(".prompt-book [role=status]")).join("") }
+
 fn saved(tab: BrowserTab) -> List<Text?> {
   tab.stored_keys(:local).map(key => tab.stored(:local, key))
 }
@@ -101,7 +103,9 @@ test "the play's song isn't cut short, and a line that's heard after it sways no
 
   wait(7600ms)
   expect labels(tab) == ["Hear it"] and tab.is_disabled("Hear it: Against pride")
+  expect reason(tab) == "The play comes first. You can hear these songs when its song ends."
   wait(200ms)
+  expect reason(tab) == ""
   tab.click("Hear it: Against pride")
   wait(8s)
   expect heard_since(start) == [[:ground, :song(:blood, :crowd)], pride_song]
@@ -110,6 +114,26 @@ test "the play's song isn't cut short, and a line that's heard after it sways no
   tab.click("Let Melitta decide")
   expect tab.texts(css(".weight")) == ["60", "105"]
   expect tab.texts(css(".chosen .deed")) == ["Tell Ione everything (chosen)"]
+}
+
+test "the chorus's moral and a late song come first too" {
+  tab = open_play()
+  play(tab, night_b[..6])
+  hear_decision(tab)
+  expect tab.count(css(".late")) == 1
+  if each(false, true) { tab.click("Sing Show mercy") }
+  tab.press("b")
+  expect tab.count(css(".leaf button:disabled")) == 5 and reason(tab) != ""
+  wait(7800ms)
+  expect tab.count(css(".leaf button:enabled")) == 5 and reason(tab) == ""
+}
+
+test "a book with no lines has no buttons, and nothing to explain" {
+  tab = open_play()
+  hear_decision(tab)
+  tab.click("Sing Against pride")
+  tab.press("b")
+  expect tab.count(css(".chorus.singing")) == 1 and labels(tab).is_empty() and reason(tab) == ""
 }
 
 test "after the finale's six rounds, one line is sung at a time, and the finale stays over" {
@@ -126,6 +150,7 @@ test "after the finale's six rounds, one line is sung at a time, and the finale 
   for _ in 0..46 {
     wait(1s)
     expect tab.count(css(".leaf button:disabled")) == 5
+    expect reason(tab) == "The play comes first. You can hear these songs when its finale ends."
   }
 
   wait(200ms)

@@ -46,6 +46,8 @@ pub fn Notes.new() -> Notes {
 
 pub fn Notes.has(self, note: Note) -> Bool { @taken.has(note) }
 
+pub fn Notes.has_lines(self) -> Bool { @taken.any(note => note.topic is :line(_)) }
+
 // Whether the decision in the night's latest scene earns this note.
 spec fn earns(night: Performance, note: Note) -> Bool {
   act = night.acts[night.acts.size - 1]

@@ -6,8 +6,8 @@
   --red: #963017;
   --margin: clamp(1.1rem, 6vw, 3rem);
   display: grid;
-  grid-template: minmax(0, 1fr) auto / minmax(0, 1fr);
-  gap: 0.5rem;
+  grid-template: minmax(0, 1fr) auto auto / minmax(0, 1fr);
+  gap: 0.25rem;
   width: min(46rem, 100vw - 0.5rem);
   max-width: none;
   height: min(56rem, 100dvh - 0.75rem);
@@ -26,6 +26,9 @@
 h2 { font-size: 2.2rem }
 h3 { font-size: 1.6rem }
 footer { display: flex; flex-flow: row nowrap; align-items: center; justify-content: space-between; padding: 0 0.3rem 0.1rem }
+
+/* This is on the cover, so that it's in sight whichever page is open. */
+#play-first { padding: 0 0.3rem; font-size: 0.85rem; font-style: italic; line-height: 1.25; text-align: center }
 
 .leaves { overflow-y: auto; overscroll-behavior: contain; color: var(--ink); line-height: 1.35; scrollbar-color: #a8703f transparent }
 

@@ -12,6 +12,7 @@ pub view PromptBook(on.close) {
   // This is settled as the book opens, so that another tab's note can't turn the page.
   var marked = pages.opening_page(state.notes_taken, state.show)
   live seen_count = Episode.all.count(episode => pages.has_seen(state.notes_taken, episode))
+  live has_lines = state.notes_taken.has_lines()
 
   task turn_to_mark {
     await next_draw()
@@ -34,6 +35,12 @@ pub view PromptBook(on.close) {
         </section>
       }
     </div>
+    <p id="play-first" role="status">
+      if @has_lines and conductor.round is not none {
+        song = if state.show.beat == :finale { "finale" } else { "song" }
+        "The play comes first. You can hear these songs when its {song} ends."
+      }
+    </p>
     <footer>
       <label>
         <input
@@ -102,6 +109,7 @@ view Reprise(line: Line) {
     <button
       class="small"
       aria-label="{label}: {line.refrain.title}"
+      aria-describedby="play-first"
       disabled={conductor.round is not none}
       on.click={if is_sung { conductor.stop_line() } else { conductor.sing_line(line) }}
     >
