@@ -161,3 +161,67 @@ test "in any window, each forecast can be read while the words being sung are in
     expect is_on_screen(words, height) and words.height >= 12.0
   }
 }
+
+// Checks that nothing of the target is hidden by the book's cover, or spills out of its page.
+fn expect_on_page(tab: BrowserTab, target: Str) {
+  leaves = tab.bounding_box(css(".leaves"))
+  box = tab.bounding_box(css(target))
+  expect box.y > leaves.y - 1.0 and box.y + box.height < leaves.y + leaves.height + 1.0
+  expect box.x >= leaves.x and box.x + box.width <= leaves.x + leaves.width
+  expect box.height >= 15.0 and not tab.overflows_horizontally(css(".leaves"))
+}
+
+test "on the smallest phone, a muted line is heard from the keyboard, with its words in sight" {
+  set_time_limit(120s)
+  tab = open_after([], 320, 480)
+  tab.press("m")
+  play(tab, [:pride])
+  hear_decision(tab)
+  tab.press("b")
+  wait(1s)
+  for key in ["tab", "enter"] { tab.press(key) }
+
+  for _ in 0..15 {
+    wait(500ms)
+    expect tab.texts(css(".verse")) == [Refrain.pride.words()]
+    expect_on_page(tab, ".verse")
+    expect tab.is_focused("Stop: Against pride")
+  }
+
+  wait(500ms)
+  expect tab.count(css(".verse")) == 0 and tab.is_focused("Hear it: Against pride")
+  expect Speakers.set_muted.calls.map(call => call.args.is_muted) == [false, true]
+}
+
+test "in any window, the book's reason to wait, each button and its words can be read" {
+  set_time_limit(5m)
+  (width, height) = each(windows)
+  tab = open_after(full_night, width, height)
+  tab.press("b")
+  wait(1s)
+  expect tab.has_text(css("#play-first"), "The play comes first.")
+  expect_in_sight(tab, height, "#play-first", [".leaves", ".prompt-book footer"])
+  wait(46s)
+  for _ in 0..5 {
+    for key in ["tab", "space"] { tab.press(key) }
+
+    wait(500ms)
+    expect tab.texts(css(".leaf button:focus")) == ["Stop"]
+    for part in [".leaf button:focus", ".verse"] { expect_on_page(tab, part) }
+  }
+}
+
+test "in any window, a button at the very foot of the page brings its words into sight" {
+  set_time_limit(5m)
+  (width, height) = each(windows)
+  tab = open_after(full_night[..5], width, height)
+  tab.press("b")
+  wait(1s)
+  (leaves, button) = (css(".leaves"), css(".leaf:nth-of-type(6) button"))
+  foot = tab.bounding_box(leaves).y + tab.bounding_box(leaves).height
+  tab.scroll_by(leaves, 0.0, tab.bounding_box(button).y + tab.bounding_box(button).height - foot)
+  wait(1s)
+  tab.click(button)
+  wait(500ms)
+  for part in [".leaf:nth-of-type(6) button", ".verse"] { expect_on_page(tab, part) }
+}

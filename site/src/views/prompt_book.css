@@ -91,9 +91,10 @@ dd { grid-column: -2; color: inherit; font-size: 0.95rem }
 .gap { border-bottom: 1px dashed var(--pencil); font-size: 0.85rem }
 
 /* Where the words fit beside their button, the row is already tall enough, so nothing moves. */
-.reprise { display: flex; flex-wrap: wrap; align-items: center; gap: 0.2rem 0.7rem; min-height: 2.3rem }
-.reprise button { min-width: 5.6rem; border: 1px solid var(--red); background: none; box-shadow: none; color: var(--red); outline-color: var(--ink) }
-.reprise button:enabled:hover, .reprise:has(.verse) button { background: var(--red); color: var(--cream) }
+.reprise { display: flex; flex-wrap: wrap; align-items: center; gap: 0 0.7rem; scroll-margin-block: 0.4rem }
+.reprise button { min-width: 5.9rem; margin-block: 0.38rem; border: 1px solid var(--red); background: none; box-shadow: none; color: var(--red); outline-color: var(--ink) }
+.reprise button:enabled:hover { background: rgb(150 48 23 / 0.1) }
+#being-sung button { background: var(--red); color: var(--cream) }
 .reprise button:disabled { border: 1px dashed var(--pencil); color: var(--pencil); opacity: 1 }
 .verse { color: var(--red); font-size: 0.9rem; font-style: italic; line-height: 1.25 }
 .verse span { display: block }

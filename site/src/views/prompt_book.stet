@@ -19,6 +19,13 @@ pub view PromptBook(on.close) {
     if @marked is not none { Window.scroll_into_view("ribbon") }
   }
 
+  task keep_words_in_sight {
+    run while conductor.line is not none
+    restart on conductor.line
+
+    Window.scroll_into_view("being-sung")
+  }
+
   <dialog.Dialog class="prompt-book" aria-label="The prompt book" on.close={on.close()}>
     <div class="leaves" tabindex="0" role="group" aria-label="Pages">
       <hgroup class="flyleaf">
@@ -105,7 +112,7 @@ view Reprise(line: Line) {
   is_sung = conductor.line == line
   label = if is_sung { "Stop" } else { "Hear it" }
 
-  <div class="reprise">
+  <div class="reprise" id={if is_sung { "being-sung" }}>
     <button
       class="small"
       aria-label="{label}: {line.refrain.title}"
@@ -113,7 +120,7 @@ view Reprise(line: Line) {
       disabled={conductor.round is not none}
       on.click={if is_sung { conductor.stop_line() } else { conductor.sing_line(line) }}
     >
-      <Icon name={if is_sung { icons.square } else { icons.music }}/> {label}
+      <Icon name={if is_sung { icons.circle_stop } else { icons.music }}/> {label}
     </button>
     if is_sung {
       <p class="verse">
