@@ -35,7 +35,7 @@ class Session:
 
     def __init__(self, tab, seconds, saved, setup=""):
         self.tab, self.now = tab, 0
-        save = f"localStorage.playhouse = {json.dumps(json.dumps(saved))}"
+        save = f"localStorage.clear(); localStorage.playhouse = {json.dumps(json.dumps(saved))}"
         tab.load(f"const TAPE_SECONDS = {seconds}; {save}; {setup}; {RECORDER}")
 
     def listen(self, seconds):
@@ -143,11 +143,58 @@ def a_new_audience_hears_no_more_of_the_finale(tab):
     assert tape.peak(left + 7, 3 * ROUND - 7) < SILENT, "the later rounds should never start"
 
 
+def the_book_sings_in_the_audiences_voices(tab):
+    session = Session(tab, 40, {"lessons": ["pride"]})
+    session.go_on(1)
+    tab.wait_until("recorder.clips.length >= 14")
+    played = session.go_on(ROUND)
+    session.go_on(4)
+    session.press("b", 1)
+    recalled = session.click("Hear it", 2 * ROUND)
+    tape = session.finish()
+
+    tape.find_lag(played, "pride")
+    [in_play] = expect_songs(tape, played, ROUND, ["pride"])
+    [in_book] = expect_songs(tape, recalled, ROUND, ["pride"])
+    expect_songs(tape, recalled, ROUND, ["pride"], skip=ROUND - 1)
+    assert in_book.samples is in_play.samples, "the book should have the audience's voices"
+    assert tape.peak(recalled + 2 * ROUND - 2, 2) < SILENT, "it should be sung once"
+    assert tape.peak(0, session.now) < 1, "the sound clips"
+
+
+def the_books_song_fades_when_it_should(tab):
+    # This opens in the lobby, so the book's song is the first sound that the page makes.
+    session = Session(tab, 40, {"lessons": [moral for _, _, moral in NIGHT]})
+    tab.press("b")
+    stopped = session.click("Hear it", 2)
+    session.click("Stop", 4)
+    replaced = session.click("Hear it", 2)
+    haste = session.click("Hear it: Against haste", ROUND + 1)
+    closed = session.click("Hear it", 2)
+    session.press("Escape", 4)
+    session.press("m", 1)
+    tab.press("b")
+    muted = session.click("Hear it", 2)
+    tape = session.finish()
+
+    tape.find_lag(stopped, "pride")
+    for start in [stopped, replaced, closed]:
+        expect_songs(tape, start, 2, ["pride"])
+        expect_songs(tape, start, 6, [], skip=2.5)
+    expect_songs(tape, haste, ROUND, ["patience"])
+    expect_songs(tape, haste, ROUND, ["patience"], skip=ROUND - 1)
+    for start in [stopped, closed]:
+        assert tape.peak(start + 5, 1) < SILENT, "the lyre should fade with the song"
+    assert tape.peak(muted, 2) < SILENT, "a muted page should sing nothing from the book"
+
+
 with chromium.open_tab(os.environ["SITE"]) as tab:
     for check in [
         a_whole_night_is_heard_as_it_is_scored,
         muting_and_going_on_silence_a_song,
         a_new_audience_hears_no_more_of_the_finale,
+        the_book_sings_in_the_audiences_voices,
+        the_books_song_fades_when_it_should,
     ]:
         check(tab)
         print("passed:", check.__name__.replace("_", " "))

@@ -67,13 +67,15 @@ class Tab:
         self.call("Page.removeScriptToEvaluateOnNewDocument", **added)
 
     def press(self, key):
+        code = 27 if key == "Escape" else 0  # The browser closes a dialog by the key's code.
         for kind in ["keyDown", "keyUp"]:
-            self.call("Input.dispatchKeyEvent", type=kind, key=key)
+            self.call("Input.dispatchKeyEvent", type=kind, key=key, windowsVirtualKeyCode=code)
         self.settle()
 
     def click(self, label):
         buttons = "[...document.querySelectorAll('button')]"
-        self.run(f"{buttons}.find(it => it.innerText.trim() == {json.dumps(label)}).click()")
+        names = "[it.innerText.trim(), it.ariaLabel]"
+        self.run(f"{buttons}.find(it => {names}.includes({json.dumps(label)})).click()")
         self.settle()
 
     def settle(self):
