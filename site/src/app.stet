@@ -25,6 +25,15 @@ claim before Speakers.play(sounds) {
     or sounds.is_empty()
 }
 
+// Nothing goes around the conductor's rules for whose turn it is.
+claim never uses mix.sounds_from_book except [conductor.sing_line]
+
+claim never uses Speakers.play except [
+  conductor.keep_time,
+  conductor.sing_line,
+  conductor.stop_line,
+]
+
 claim never uses web_audio.play except [Speakers.play]
 
 // Nothing sends an audience home unless the player has agreed to it.

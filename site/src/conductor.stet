@@ -38,6 +38,10 @@ pub fn sing_again() { @repeats += 1 }
 task keep_time {
   restart on state.show.beat, @rounds, @repeats
 
+  claim before Speakers.play(sounds) {
+    any mix.sounds_for(_) returned made { identical(made, sounds) }
+  }
+
   Speakers.play(mix.sounds_for(state.show))
   for index in 0..@rounds.size {
     @turn = :round(index)
@@ -48,6 +52,16 @@ task keep_time {
 }
 
 pub fn sing_line(line: Line) {
+  // It never cuts the play's song short, or starts while the book is closed.
+  spec is_free = old @turn is not :round(_) and old state.is_book_open
+  claim Speakers.play.calls.size == if is_free { 1 } else { 0 }
+  claim @turn == if is_free { Turn.line(line) } else { old @turn }
+  claim before Speakers.play(sounds) {
+    any mix.sounds_from_book(refrain) returned made {
+      refrain == line.refrain and identical(made, sounds)
+    }
+  }
+
   if @turn is :round(_) or not state.is_book_open { return }
   Speakers.play(mix.sounds_from_book(line.refrain))
   @turn = :line(line)
@@ -55,6 +69,11 @@ pub fn sing_line(line: Line) {
 
 // Fades out the book's song, and leaves the play's sounds alone.
 pub fn stop_line() {
+  spec is_books_turn = old @turn is :line(_) | :after_line
+  claim Speakers.play.calls.size == if is_books_turn { 1 } else { 0 }
+  claim @turn == if is_books_turn { Turn.after_rounds } else { old @turn }
+  claim before Speakers.play(sounds) { sounds.is_empty() }
+
   if @turn is not :line(_) | :after_line { return }
   Speakers.play([])
   @turn = :after_rounds
@@ -67,6 +86,9 @@ task time_line {
   await sleep(round_time)
   @turn = :after_line
 }
+
+// Nothing of the book's song is left once the book is closed.
+tested claim state.is_book_open or @turn is :round(_) | :after_rounds
 
 task stop_at_close {
   run while not state.is_book_open

@@ -38,7 +38,9 @@ pub view PromptBook(on.close) {
         <section class="leaf" class.unseen={page is none}>
           if @marked == episode { <span id="ribbon">"Coming next"</span> }
           <p class="rubric">"Scene {episode.number}"</p>
-          if page is some(seen) { <Leaf episode={episode} page={seen} is_marked={@marked == episode}/> }
+          if page is some(seen) {
+            <Leaf episode={episode} page={seen} is_marked={@marked == episode}/>
+          }
         </section>
       }
     </div>
@@ -85,7 +87,9 @@ view Leaf(episode: Episode, page: Page, is_marked: Bool) {
       remarks = page.remarks.filter(it => it.refrain == refrain)
       <div class="entry" style.--refrain={refrain.color}>
         <dt>{refrain.title}</dt>
-        for remark in remarks key remark.version.name { <Jotting episode={episode} remark={remark}/> }
+        for remark in remarks key remark.version.name {
+          <Jotting episode={episode} remark={remark}/>
+        }
         if remarks.is_empty() { <dd class="gap">"No note yet"</dd> }
       </div>
     }
@@ -109,6 +113,9 @@ view Jotting(episode: Episode, remark: Remark) {
 
 // The button that sings a line's refrain, and its words while they're sung.
 view Reprise(line: Line) {
+  // It's only for listening. The save and the notes are both in storage.
+  claim never uses Storage
+
   is_sung = conductor.line == line
   label = if is_sung { "Stop" } else { "Hear it" }
 
