@@ -46,3 +46,10 @@ test "the help explains the prompt book, and the key that it gives works from th
   tab.press("escape")
   expect tab.count(css("dialog")) == 0 and tab.is_focused("How it works")
 }
+
+test "the help says how to hear a song again, and that it sways nobody" {
+  tab = open_play()
+  tab.click("How it works")
+  expect tab.has_text(css(".help"), "press “Hear it” beside a character's line")
+  expect tab.has_text(css(".help"), "nobody learns, forgets or is swayed")
+}

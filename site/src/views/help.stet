@@ -27,6 +27,10 @@ pub view Help() {
       "At each decision, it notes how the character leaned, how each refrain that at least {least_noted} people knew fits the scene, and what the character made of each song. A note that depends on an earlier deed says so, and applies only on such a night. You keep the book when the audience goes home."
     </p>
     <p>
+      <b>"You can hear a song again. "</b>
+      "In the book, press “Hear it” beside a character's line, and the house sings that refrain. You can't while the play's own song is being sung. It's only for listening, so nobody learns, forgets or is swayed."
+    </p>
+    <p>
       <b>"The cards look ahead. "</b>
       "If the book has tonight's leaning for the next scene, each card says what will be done there if you sing it. It can't tell until every refrain that so many would then know has a note that applies. A switch in the book turns these forecasts off."
     </p>
