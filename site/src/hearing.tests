@@ -10,6 +10,7 @@ with test_tabs, Speakers = Ears {}
 
 const pride_words = "Stand tall, and call the lightning down. Make no great show before the town."
 const haste_words = "Wait for morning. Let it be. Morning calms the wildest sea."
+const nobody_knows = "Nobody in the house knows this song."
 
 const pride_song: List<Clip> = [:ground, :song(:pride, :crowd)]
 const haste_song: List<Clip> = [:ground, :song(:patience, :crowd)]
@@ -206,15 +207,56 @@ test "another tab hears nothing, finds the save as it was, and isn't put behind"
   expect words(first) == [pride_words] and first.is_enabled("Stop: Against pride")
 }
 
-test "a line can be heard once its audience has gone home, and the new one learns nothing" {
+test "a new audience can't sing a line from the book until it has been taught that refrain" {
   tab = open_at_wreck()
   tab.press("escape")
   send_home(tab)
+  if each(false, true) {
+    tab.reload()
+    tab.click("Raise the curtain")
+  }
+
   start = Speakers.play.calls.size
   tab.press("b")
-  tab.click("Hear it: Against pride")
-  expect heard_since(start) == [pride_song] and tab.count(css(".singing")) == 0
-  wait(8s)
+  expect knowers(tab) == [0, 0, 0, 0, 0, 0] and tab.count(css(".leaf .line")) == 1
+  expect tab.is_disabled(button_at(:wreck, :pride))
+  expect tab.texts(css("dd:has(.line) .unknown")) == [nobody_knows]
+  expect heard_since(start).is_empty()
+
   tab.press("escape")
-  expect knowers(tab) == [0, 0, 0, 0, 0, 0]
+  play(tab, [:pride])
+  taught = Speakers.play.calls.size
+  tab.press("b")
+  expect knowers(tab) == [35, 0, 0, 0, 0, 0] and tab.count(css(".unknown")) == 0
+  tab.click("Hear it: Against pride")
+  expect heard_since(taught) == [pride_song] and words(tab) == [pride_words]
+}
+
+// Opens the book, presses a line's button, and gives what the speakers got before it's closed.
+fn hear_line(tab: BrowserTab, episode: Episode, refrain: Refrain) -> List<List<Clip>> {
+  start = Speakers.play.calls.size
+  tab.press("b")
+  tab.click(button_at(episode, refrain))
+  heard = heard_since(start)
+  tab.press("escape")
+  heard
+}
+
+test "five people are enough to sing a line, but one that's forgotten has to be taught again" {
+  tab = open_play()
+  play(tab, [:patience, :pride, :truth, :blood, :pride, :pride, :mercy])
+  wait(1s)
+  tab.click("Same audience, next night")
+  expect knowers(tab)[2] == 5 and hear_line(tab, :wreck, :patience) == [haste_song]
+
+  play(tab, [:pride])
+  expect knowers(tab) == [87, 0, 0, 7, 10, 0]
+  tab.press("b")
+  expect tab.is_disabled(button_at(:wreck, :patience))
+  expect tab.is_enabled(button_at(:apology, :truth))
+  expect tab.count(css("[aria-label='Hear it: Against pride']:enabled")) == 3
+  tab.press("escape")
+
+  play(tab, [:patience])
+  expect knowers(tab)[2] == 25 and hear_line(tab, :wreck, :patience) == [haste_song]
 }
