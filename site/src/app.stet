@@ -25,6 +25,9 @@ claim before Speakers.play(sounds) {
     or sounds.is_empty()
 }
 
+// Whatever the house sings, in the play or from the book, it has been taught and still knows.
+claim before Speakers.play(sounds) { mix.is_known_to(sounds, state.show.night.audience) }
+
 // Nothing goes around the conductor's rules for whose turn it is.
 claim never uses mix.sounds_from_book except [conductor.sing_line]
 

@@ -1,5 +1,6 @@
 // Turns a beat of the show, or a song from the prompt book, into the sounds to play, and says when
 // and how loudly.
+import ../audience { Audience }
 import ../music
 import ../refrain { Refrain }
 import ../score { Part, Round }
@@ -30,6 +31,8 @@ pub fn slow_clips() -> List<Clip> {
 pub fn sounds_for(show: Show) -> List<Sound> {
   // The songs that are played are just those of the score, each when its round begins.
   claim identical(songs_in(result), songs_due(score.rounds_for(show)))
+
+  claim is_known_to(result, show.night.audience)
 
   // None of the sounds is too faint to hear, or louder than it was made.
   claim every sound in result { 0.15 <= sound.volume <= 1.0 }
@@ -66,6 +69,15 @@ pub fn sounds_from_book(refrain: Refrain) -> List<Sound> {
   claim every sound in result { 0.15 <= sound.volume <= 1.0 }
 
   [lyre(0.0), voice(Part { refrain, singers: :audience(remembered_voices) }, 0.0)]
+}
+
+// Whether these people have been taught each song that they're to sing, and someone still knows it.
+pub spec fn is_known_to(sounds: [Sound], audience: Audience) -> Bool {
+  every sound in sounds {
+    if sound.clip is :song(refrain, :crowd) {
+      audience.lessons.has(refrain) and audience.voices(refrain) > 0
+    }
+  }
 }
 
 spec fn songs_in(sounds: [Sound]) -> [(Clip, F64)] {
