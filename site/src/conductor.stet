@@ -51,9 +51,14 @@ task keep_time {
   @turn = :after_rounds
 }
 
+// Whether anyone in this tab's audience could sing the line's song.
+pub fn is_known(line: Line) -> Bool { state.show.night.audience.voices(line.refrain) > 0 }
+
 pub fn sing_line(line: Line) {
-  // It never cuts the play's song short, or starts while the book is closed.
-  spec is_free = old @turn is not :round(_) and old state.is_book_open
+  // It never cuts the play's song short, or starts while the book is closed or nobody knows it.
+  spec is_free = old @turn is not :round(_)
+    and old state.is_book_open
+    and old state.show.night.audience.voices(line.refrain) >= 1
   claim Speakers.play.calls.size == if is_free { 1 } else { 0 }
   claim @turn == if is_free { Turn.line(line) } else { old @turn }
   claim before Speakers.play(sounds) {
@@ -62,7 +67,7 @@ pub fn sing_line(line: Line) {
     }
   }
 
-  if @turn is :round(_) or not state.is_book_open { return }
+  if @turn is :round(_) or not state.is_book_open or not is_known(line) { return }
   Speakers.play(mix.sounds_from_book(line.refrain))
   @turn = :line(line)
 }

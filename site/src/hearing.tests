@@ -172,7 +172,7 @@ test "after the finale's six rounds, one line is sung at a time, and the finale 
 
 test "another line of the same refrain starts it afresh, even on the same page" {
   // "The Knock" has a line for Word if Theron has sworn, and another if he hasn't.
-  tab = open_saved([])
+  tab = open_saved([:oath])
   notes = ["sworn", "not_sworn"].flat_map(
     version => ["fit", "line"].map(
       topic => `{"episode":"knock","version":"` + version + `","topic":{"` + topic + `":"oath"}}`

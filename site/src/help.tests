@@ -51,5 +51,6 @@ test "the help says how to hear a song again, and that it sways nobody" {
   tab = open_play()
   tab.click("How it works")
   expect tab.has_text(css(".help"), "press “Hear it” beside a character's line")
+  expect tab.has_text(css(".help"), "or while nobody in the house knows that refrain")
   expect tab.has_text(css(".help"), "nobody learns, forgets or is swayed")
 }

@@ -225,3 +225,16 @@ test "in any window, a button at the very foot of the page brings its words into
   wait(500ms)
   for part in [".leaf:nth-of-type(6) button", ".verse"] { expect_on_page(tab, part) }
 }
+
+test "in any window, the book's word that nobody knows a song can be read with its button" {
+  set_time_limit(5m)
+  (width, height) = each(windows)
+  tab = open_after(full_night[..2], width, height)
+  send_home(tab)
+  tab.press("b")
+  wait(1s)
+  (leaves, row) = (css(".leaves"), css(".reprise"))
+  tab.scroll_by(leaves, 0.0, tab.bounding_box(row).y - F64(height / 3))
+  wait(1s)
+  for part in [".reprise button", ".unknown"] { expect_on_page(tab, part) }
+}

@@ -59,7 +59,7 @@ pub fn sounds_for(show: Show) -> List<Sound> {
   sounds
 }
 
-// A note doesn't say how many sang, and tonight's audience may not be the one that did.
+// A song from the book is always this loud, however many people know it.
 const remembered_voices = 50
 
 pub fn sounds_from_book(refrain: Refrain) -> List<Sound> {

@@ -28,7 +28,7 @@ pub view Help() {
     </p>
     <p>
       <b>"You can hear a song again. "</b>
-      "In the book, press “Hear it” beside a character's line, and the house sings that refrain. You can't while the play's own song is being sung. It's only for listening, so nobody learns, forgets or is swayed."
+      "In the book, press “Hear it” beside a character's line, and the house sings that refrain. You can't while the play's own song is being sung, or while nobody in the house knows that refrain. It's only for listening, so nobody learns, forgets or is swayed."
     </p>
     <p>
       <b>"The cards look ahead. "</b>

@@ -97,6 +97,7 @@ dd { grid-column: -2; color: inherit; font-size: 0.95rem }
 #being-sung button { background: var(--red); color: var(--cream) }
 .reprise button:disabled { border: 1px dashed var(--pencil); color: var(--pencil); opacity: 1 }
 .verse { color: var(--red); font-size: 0.9rem; font-style: italic; line-height: 1.25 }
+.unknown { color: var(--pencil); font-size: 0.9rem; line-height: 1.25 }
 .verse span { display: block }
 
 /* The refrains' colors are too pale for paper, so each is on a slip of black tape. */

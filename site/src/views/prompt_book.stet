@@ -117,18 +117,23 @@ view Reprise(line: Line) {
   claim never uses Storage
 
   is_sung = conductor.line == line
+  is_known = conductor.is_known(line)
   label = if is_sung { "Stop" } else { "Hear it" }
+  reason_id: HtmlName = "unknown-{line.episode.name}-{line.refrain.name}-{line.version.name}"
 
   <div class="reprise" id={if is_sung { "being-sung" }}>
     <button
       class="small"
       aria-label="{label}: {line.refrain.title}"
-      aria-describedby="play-first"
-      disabled={conductor.round is not none}
+      aria-describedby={if is_known { "play-first" } else { reason_id }}
+      disabled={conductor.round is not none or not is_known}
       on.click={if is_sung { conductor.stop_line() } else { conductor.sing_line(line) }}
     >
       <Icon name={if is_sung { icons.circle_stop } else { icons.music }}/> {label}
     </button>
+    if not is_known {
+      <p id={reason_id} class="unknown">"Nobody in the house knows this song."</p>
+    }
     if is_sung {
       <p class="verse">
         <span>{words_of(line.refrain.couplet().first)}</span> " "
