@@ -1,6 +1,6 @@
 // Tests that one press goes on once, however it's made.
 import test_tabs { BrowserTab, css, wait }
-import ./playing { Ears, night_a, open_play, open_saved, play }
+import ./playing { Ears, hear_decision, knowers, night_a, night_b, open_play, open_saved, play }
 import ./sound/speakers { Speakers }
 
 with test_tabs, Speakers = Ears {}
@@ -79,4 +79,44 @@ test "a double click or a held Enter on New audience doesn't answer its own ques
   expect tab.is_visible("Send this audience home?")
   tab.press("escape")
   expect tab.texts(css("h2")) == ["A Calm Morning"]
+}
+
+// Sings the last moral of night B, which leaves 90 people who know pride.
+fn open_before_finale(width: Int, height: Int) -> BrowserTab {
+  tab = open_saved(night_b[..6])
+  tab.resize(width, height)
+  tab.set_frame_rate(2)
+  tab.click("Carry on with scene 7")
+  hear_decision(tab)
+  tab.click("Sing Show mercy")
+  wait(1s)
+  tab
+}
+
+fn point_across(tab: BrowserTab, target: Str, share: F64) {
+  box = tab.bounding_box(target)
+  tab.point_at(target, box.width * share, box.height / 2.0)
+}
+
+// Clicks whatever is under the pointer by now.
+fn click_again(tab: BrowserTab) {
+  tab.pointer_down()
+  tab.pointer_up()
+}
+
+test "hurrying on to the finale doesn't throw it away, and after a pause one click works" {
+  set_time_limit(5m)
+  (count, share) = (each(4, 10), each(0.75, 0.25))
+  tab = open_before_finale(1366, 768)
+  point_across(tab, "On to the finale", share)
+  for _ in 0..count {
+    wait(200ms)
+    click_again(tab)
+  }
+
+  expect tab.texts(css("h2")) == ["A Calm Morning"] and tab.count(css("dialog")) == 0
+  expect tab.texts(css(".singing small")) == ["5 voices"] and knowers(tab)[0] == 90
+  wait(1s)
+  tab.click("Same audience, next night")
+  expect tab.texts(css("h2")) == ["The Feast"] and knowers(tab)[0] == 45
 }
