@@ -1,4 +1,5 @@
 // Tests that one press goes on once, however it's made.
+import random
 import test_tabs { BrowserTab, css, wait }
 import ./playing { Ears, hear_decision, knowers, night_a, night_b, open_play, open_saved, play }
 import ./sound/speakers { Speakers }
@@ -119,4 +120,59 @@ test "hurrying on to the finale doesn't throw it away, and after a pause one cli
   wait(1s)
   tab.click("Same audience, next night")
   expect tab.texts(css("h2")) == ["The Feast"] and knowers(tab)[0] == 45
+}
+
+type WayIn = from_last_moral | from_lobby | by_key_during_run
+
+test "no run that began before the finale presses any of its buttons, and the next click does" {
+  set_time_limit(5m)
+  (way_in, seed) = (each(WayIn.all), each(0..3))
+  var dice = random.new(seed * 3 + Int(way_in))
+  tab = open_before_finale(1366, 768)
+  if way_in == :from_lobby { tab.reload() }
+  if way_in == :by_key_during_run {
+    tab.click(css("h2"))
+    tab.press("right")
+  } else {
+    tab.click(css("#go-on"))
+  }
+
+  // The run wanders over every button and off them, by mouse or by finger, at an uneven pace.
+  (played, save) = (Speakers.play.calls.size, tab.stored(:local, "playhouse"))
+  buttons = tab.texts(css(".book footer button"))
+  for _ in 0..5 + seed * 10 {
+    wait(Duration.from_ms(dice.below(650)))
+    target = buttons.get(dice.below(buttons.size + 1)) else css("h2")
+    if dice.below(3) == 0 {
+      tab.tap(target)
+    } else {
+      point_across(tab, target, 0.5)
+      click_again(tab)
+    }
+
+    expect tab.texts(css("h2")) == ["A Calm Morning"] and tab.count(css("dialog")) == 0
+    expect (Speakers.play.calls.size, tab.stored(:local, "playhouse")) == (played, save)
+  }
+
+  wait(750ms)
+  tab.click(buttons[seed])
+  match buttons[seed] {
+    "Hear the finale again" => expect Speakers.play.calls.size == played + 1
+    "New audience" => expect tab.is_visible("Send this audience home?")
+    else => expect tab.texts(css("h2")) == ["The Feast"]
+  }
+}
+
+test "the finale's buttons don't wait for a pause if a key presses them, or brought the finale on" {
+  set_time_limit(120s)
+  tab = open_before_finale(1366, 768)
+  if each(false, true) {
+    tab.click("On to the finale")
+    tab.press_in("Same audience, next night", "enter")
+  } else {
+    tab.press("right")
+    tab.click("Same audience, next night")
+  }
+
+  expect tab.texts(css("h2")) == ["The Feast"]
 }
