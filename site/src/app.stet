@@ -1,6 +1,7 @@
 // The page's frame.
 import widgets/dialog
 import widgets/shortcuts
+import ./clicks
 import ./conductor
 import ./keys
 import ./save { Saved }
@@ -59,6 +60,8 @@ view Page() {
 
   <div
     class="playhouse dark"
+    on.pointerdown={clicks.note(event)}
+    on.pointerup={clicks.note(event)}
     on.keydown={
       // A key that's held down counts once.
       if @listener.press(event, keys.commands) is some(move) and not event.repeat { keys.run(move) }

@@ -1,5 +1,5 @@
 import test_tabs { css, wait }
-import ./playing { Ears, hear_decision, open_play, play }
+import ./playing { Ears, hear_decision, next_night, open_play, play }
 import ./refrain { Refrain }
 import ./sound/speakers { Speakers }
 
@@ -60,7 +60,7 @@ test "the same audience remembers its songs, and can stop the tragedy before it 
 
   // With pride in place of mercy at the end, everyone knows it.
   play(tab, proud_night[..6] + [:pride])
-  tab.click("Same audience, next night")
+  next_night(tab)
   expect tab.has_text("Sing Against pride", "50 know the words")
   expect tab.has_text("Sing Keep your word", "2 half remember it")
   hear_decision(tab)
@@ -78,6 +78,7 @@ test "the same audience remembers its songs, and can stop the tragedy before it 
 test "a new audience knows nothing, and the finale stops for it" {
   tab = open_play()
   play(tab, proud_night)
+  wait(1s)
   tab.click("New audience")
   tab.click("Send them home")
   expect tab.count(css(".spectator.untaught")) == 100 and tab.count(css(".lyric")) == 0

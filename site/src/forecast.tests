@@ -1,7 +1,7 @@
 import test_tabs { BrowserTab, css, open_tab }
 import ./playing {
-  Ears, forecasts, hear_decision, night_b, open_play, open_saved, play, read_notes, read_page,
-  send_home,
+  Ears, forecasts, hear_decision, next_night, night_b, open_play, open_saved, play, read_notes,
+  read_page, send_home,
 }
 import ./sound/speakers { Speakers }
 
@@ -108,7 +108,7 @@ test "the cards say nothing once the play is over, even at the feast" {
     start_again(tab, [:pride; 6])
   } else {
     tab.click("Back to the finale")
-    tab.click("Same audience, next night")
+    next_night(tab)
     hear_decision(tab)
   }
 

@@ -1,6 +1,8 @@
 // Tests of hearing a song again from the prompt book.
 import test_tabs { BrowserTab, css, open_tab, wait }
-import ./playing { Ears, hear_decision, knowers, night_b, open_play, open_saved, play, send_home }
+import ./playing {
+  Ears, hear_decision, knowers, next_night, night_b, open_play, open_saved, play, send_home,
+}
 import ./refrain { Refrain }
 import ./script/plot { Episode }
 import ./sound/mix { Clip }
@@ -245,8 +247,7 @@ fn hear_line(tab: BrowserTab, episode: Episode, refrain: Refrain) -> List<List<C
 test "five people are enough to sing a line, but one that's forgotten has to be taught again" {
   tab = open_play()
   play(tab, [:patience, :pride, :truth, :blood, :pride, :pride, :mercy])
-  wait(1s)
-  tab.click("Same audience, next night")
+  next_night(tab)
   expect knowers(tab)[2] == 5 and hear_line(tab, :wreck, :patience) == [haste_song]
 
   play(tab, [:pride])

@@ -54,3 +54,9 @@ test "the help says how to hear a song again, and that it sways nobody" {
   expect tab.has_text(css(".help"), "or while nobody in the house knows that refrain")
   expect tab.has_text(css(".help"), "nobody learns, forgets or is swayed")
 }
+
+test "the help says why the finale's buttons may not answer" {
+  tab = open_play()
+  tab.click("How it works")
+  expect tab.has_text(css(".help"), "its buttons wait until you pause")
+}

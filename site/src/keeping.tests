@@ -1,7 +1,8 @@
 // Tests of keeping the prompt book, through reloads, old saves, other tabs and full storage.
 import test_tabs { css, open_tab }
 import ./playing {
-  Ears, hear_decision, night_b, open_play, open_saved, play, read_book, read_page, send_home,
+  Ears, hear_decision, next_night, night_b, open_play, open_saved, play, read_book, read_page,
+  send_home,
 }
 import ./sound/speakers { Speakers }
 
@@ -11,7 +12,7 @@ test "the book outlasts a new night, sending the audience home, and a reload" {
   tab = open_play()
   play(tab, night_b)
   book = read_book(tab, ".leaf")
-  tab.click("Same audience, next night")
+  next_night(tab)
   expect read_book(tab, ".leaf") == book
   send_home(tab)
   tab.reload()

@@ -58,6 +58,12 @@ pub fn play(tab: BrowserTab, morals: [Refrain]) {
   }
 }
 
+// The finale's buttons take no click until there's been a pause.
+pub fn next_night(tab: BrowserTab) {
+  wait(1s)
+  tab.click("Same audience, next night")
+}
+
 pub fn send_home(tab: BrowserTab) {
   tab.click("Start over")
   wait(1s)

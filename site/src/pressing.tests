@@ -117,6 +117,7 @@ test "hurrying on to the finale doesn't throw it away, and after a pause one cli
 
   expect tab.texts(css("h2")) == ["A Calm Morning"] and tab.count(css("dialog")) == 0
   expect tab.texts(css(".singing small")) == ["5 voices"] and knowers(tab)[0] == 90
+  expect tab.is_focused("Hear the finale again")
   wait(1s)
   tab.click("Same audience, next night")
   expect tab.texts(css("h2")) == ["The Feast"] and knowers(tab)[0] == 45

@@ -1,6 +1,6 @@
 // Tests of an audience that comes back for another night.
 import test_tabs { css, wait }
-import ./playing { Ears, hear_decision, knowers, night_a, open_play, open_saved, play }
+import ./playing { Ears, hear_decision, knowers, next_night, night_a, open_play, open_saved, play }
 import ./refrain { Refrain }
 import ./sound/speakers { Speakers }
 
@@ -12,12 +12,12 @@ test "after two nights that end at the feast, the play goes on, whatever was sun
   tab = open_play()
   play(tab, night_a)
   for moral in [Refrain.blood, last_moral] {
-    tab.click("Same audience, next night")
+    next_night(tab)
     play(tab, [moral])
     expect tab.texts(css("h2")) == ["No Tragedy Tonight"]
   }
 
-  tab.click("Same audience, next night")
+  next_night(tab)
   play(tab, [:pride])
   expect tab.texts(css("h2")) == ["The Wreck"]
 }
@@ -34,7 +34,7 @@ test "half of the audience forgets after the finale, and only once, however ofte
     tab.click("Back to the finale")
   }
 
-  tab.click("Same audience, next night")
+  next_night(tab)
   for _ in 0..2 {
     expect knowers(tab) == [50, 0, 0, 0, 0, 47]
     tab.reload()
@@ -52,7 +52,7 @@ test "half of the audience forgets after the finale, and only once, however ofte
   expect tab.texts(css("figcaption small")) == ["25 voices", "57 voices", "60 voices"]
 
   // They forget after a night that ended at the feast, too.
-  tab.click("Same audience, next night")
+  next_night(tab)
   expect knowers(tab) == [30, 12, 0, 0, 0, 28]
   hear_decision(tab)
   expect tab.texts(css(".heard .aside b")) == ["Against pride"]
@@ -65,7 +65,7 @@ test "half of the audience forgets after the finale, and only once, however ofte
 test "kin can stop the play for a second night running" {
   tab = open_saved(night_a + [:blood])
   tab.click("Back to the finale")
-  tab.click("Same audience, next night")
+  next_night(tab)
   expect knowers(tab) == [30, 0, 0, 0, 0, 46]
   hear_decision(tab)
   expect tab.texts(css(".weight")) == ["140", "182"]
@@ -75,7 +75,7 @@ test "the half that remembers is rounded down, and may be too few to stop the pl
   tab = open_play()
   play(tab, [:pride, :pride, :oath, :truth, :patience, :blood, :mercy])
   expect knowers(tab) == [90, 5, 40, 25, 10, 35]
-  tab.click("Same audience, next night")
+  next_night(tab)
   expect knowers(tab) == [45, 2, 20, 12, 5, 17]
   hear_decision(tab)
   expect tab.texts(css(".weight")) == ["140", "135"]
@@ -88,7 +88,7 @@ test "only a returning night's first scene says that half have forgotten" {
   tab = open_play()
   expect tab.count(css(".forgotten")) == 0
   play(tab, [:mercy; 7])
-  tab.click("Same audience, next night")
+  next_night(tab)
   expect tab.texts(css(".forgotten"))
     == ["Since last night, half of those who knew each refrain have forgotten it."]
   play(tab, [:mercy])

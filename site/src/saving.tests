@@ -1,5 +1,5 @@
-import test_tabs { css, open_blank_tab }
-import ./playing { Ears, hear_decision, night_a, open_play, open_saved, play }
+import test_tabs { css, open_blank_tab, wait }
+import ./playing { Ears, hear_decision, next_night, night_a, open_play, open_saved, play }
 import ./refrain { Refrain }
 import ./sound/speakers { Speakers }
 
@@ -21,7 +21,7 @@ test "a reload finds the finale, or the second night" {
   play(tab, [:mercy; 7])
   tab.reload()
   tab.click("Back to the finale")
-  tab.click("Same audience, next night")
+  next_night(tab)
   play(tab, [:oath])
   tab.reload()
   tab.click("Carry on with scene 2")
@@ -33,7 +33,7 @@ test "a reload finds the finale, or the second night" {
 test "a reload in the first scene of a second night stays in that night" {
   tab = open_play()
   play(tab, [:mercy; 7])
-  tab.click("Same audience, next night")
+  next_night(tab)
   hear_decision(tab)
   tab.reload()
   expect tab.texts(css("#go-on")) == ["Raise the curtain"] and tab.is_visible(css(".returning"))
@@ -69,6 +69,7 @@ test "an ending is listed once it's been reached, and only once" {
   play(tab, [:pride; 6])
   expect tab.is_visible("Endings 0/9")
   play(tab, [:pride])
+  wait(1s)
   tab.click("New audience")
   tab.click("Send them home")
   play(tab, [:pride; 7])

@@ -2,7 +2,7 @@
 import random
 import test_tabs { BrowserTab, css, open_tab, wait }
 import ./performance { Bookmark, resume }
-import ./playing { Ears, hear_decision, knowers, night_a, open_play, open_saved, play }
+import ./playing { Ears, hear_decision, knowers, next_night, night_a, open_play, open_saved, play }
 import ./refrain { Refrain }
 import ./sound/speakers { Speakers }
 
@@ -70,8 +70,8 @@ test "a tab at the finale is behind one that has begun the next night" {
   second = open_tab("/")
   for tab in [first, second] { tab.click("Back to the finale") }
 
-  second.click("Same audience, next night")
-  first.click("Same audience, next night")
+  next_night(second)
+  next_night(first)
   expect says_moved_on(first) and first.is_focused("Raise the curtain")
   expect knowers(first) == [50, 0, 0, 0, 0, 47]
 }
@@ -113,7 +113,7 @@ test "a tab plays on alone while storage is full, and saves it all once there's 
   play(tab, [:pride])
   tab.set_storage_full(true)
   play(tab, night_a[1..])
-  tab.click("Same audience, next night")
+  next_night(tab)
   expect knowers(tab) == [50, 0, 0, 0, 0, 47]
   tab.set_storage_full(false)
   play(tab, [:oath])
@@ -142,7 +142,7 @@ fn make_move(tab: BrowserTab, edit model: Model, index: Int, moral: Refrain) {
   place = copy model.tabs[index]
   is_finale = resume(place).is_over()
   if is_finale {
-    tab.click("Same audience, next night")
+    next_night(tab)
   } else {
     hear_decision(tab)
     tab.click("Sing {moral.title}")

@@ -34,6 +34,10 @@ pub view Help() {
       <b>"The cards look ahead. "</b>
       "If the book has tonight's leaning for the next scene, each card says what will be done there if you sing it. It can't tell until every refrain that so many would then know has a note that applies. A switch in the book turns these forecasts off."
     </p>
+    <p>
+      <b>"You can't hurry past the finale. "</b>
+      "If you were clicking quickly as it began, its buttons wait until you pause."
+    </p>
   </div>
   <shortcuts.Sheet commands={keys.commands}/>
 }

@@ -1,5 +1,6 @@
 // The buttons under the book, which move the play along.
 import icons { Icon }
+import ../clicks
 import ../conductor
 import ../show { Show }
 import ../state
@@ -26,12 +27,27 @@ pub view Prompt(show: Show) {
 }
 
 view Curtain() {
-  <button autofocus class="ghost" on.click={conductor.sing_again()}>
+  var runs_before = clicks.runs
+
+  // Whether this click is part of a run that began before the finale. A key's count is 0.
+  fn is_hurried(event: PointerEvent) -> Bool {
+    if event.click_count == 0 { return false }
+
+    // A screen reader may click with no pointer, and then the page hasn't noted it.
+    clicks.note(event)
+    clicks.runs == @runs_before
+  }
+
+  <button autofocus class="ghost" on.click={if not is_hurried(event) { conductor.sing_again() }}>
     <Icon name={icons.music}/> "Hear the finale again"
   </button>
-  <div class="encore">
-    <button on.click={state.ask_to_start_over()}>"New audience"</button>
-    <button class="primary" on.click={state.play_to_same_audience()}>
+
+  // Nor does such a click leave the focus where Space or Enter would end the finale.
+  <div class="encore" on.mousedown={if is_hurried(event) { event.prevent_default() }}>
+    <button on.click={if not is_hurried(event) { state.ask_to_start_over() }}>
+      "New audience"
+    </button>
+    <button class="primary" on.click={if not is_hurried(event) { state.play_to_same_audience() }}>
       "Same audience, next night"
     </button>
   </div>
