@@ -8,6 +8,11 @@ import ./sound/speakers { Speakers }
 
 with test_tabs, Speakers = Ears {}
 
+// How these pages read to an audience that knows none of their songs.
+fn for_new_audience(book: [Text]) -> List<Text> {
+  book.map(page => page.replace("Hear it", "Hear it Nobody in the house knows this song."))
+}
+
 test "the book outlasts a new night, sending the audience home, and a reload" {
   tab = open_play()
   play(tab, night_b)
@@ -16,7 +21,7 @@ test "the book outlasts a new night, sending the audience home, and a reload" {
   expect read_book(tab, ".leaf") == book
   send_home(tab)
   tab.reload()
-  expect read_book(tab, ".leaf") == book and read_book(tab, "h3").size == 7
+  expect read_book(tab, ".leaf") == for_new_audience(book) and read_book(tab, "h3").size == 7
 }
 
 test "a decision's notes are saved before it has had its moral" {
@@ -37,7 +42,7 @@ test "an old save starts with the scenes that have had their morals, and keeps t
   expect read_book(tab, "h3") == ["The Feast", "The Wreck"] and read_book(tab, ".leaf") == book
   send_home(tab)
   tab.reload()
-  expect read_book(tab, ".leaf") == book and tab.is_visible("Endings 2/9")
+  expect read_book(tab, ".leaf") == for_new_audience(book) and tab.is_visible("Endings 2/9")
 }
 
 test "what a tab with no book has played is noted, on catching up or on sending it home" {
