@@ -1,20 +1,13 @@
 #!/usr/bin/env python3
 """Plays the built page in Chromium, records what reaches the speakers, and says who sang what."""
-import json
 import os
-import pathlib
 import sys
 
 sys.dont_write_bytecode = True
-from support import chromium, ear
+from support import chromium
+from support.session import ROUND, SILENT, Session, expect_songs
 
-RECORDER = (pathlib.Path(__file__).parent / "support/recorder.js").read_text()
-ROUND = 7.68
 KEYS = {"pride": "1", "oath": "2", "patience": "3", "mercy": "4", "truth": "5", "blood": "6"}
-
-# A song that five people sing measures about 0.3. The lyre can pass for one of up to 0.06.
-AUDIBLE = 0.15
-SILENT = 0.001
 
 # This is finale.tests' proud night, whose audience is worked out there. Each scene has what the
 # audience sings before the decision, what it sings too late, and the chorus's moral.
@@ -28,42 +21,6 @@ NIGHT = [
     (["pride", "patience"], ["blood"], "mercy"),
 ]
 FINALE = ["oath", "truth", "mercy", "blood", "patience", "pride"]
-
-
-class Session:
-    """One visit to the page. The tape stands still between steps, so slowness changes nothing."""
-
-    def __init__(self, tab, seconds, saved, setup=""):
-        self.tab, self.now = tab, 0
-        save = f"localStorage.clear(); localStorage.playhouse = {json.dumps(json.dumps(saved))}"
-        tab.load(f"const TAPE_SECONDS = {seconds}; {save}; {setup}; {RECORDER}")
-
-    def listen(self, seconds):
-        """Returns when the listening began."""
-        start, self.now = self.now, self.tab.run(f"recorder.advance({seconds})")
-        return start
-
-    def press(self, key, seconds):
-        self.tab.press(key)
-        return self.listen(seconds)
-
-    def go_on(self, seconds):
-        return self.press("ArrowRight", seconds)
-
-    def click(self, label, seconds):
-        self.tab.click(label)
-        return self.listen(seconds)
-
-    def finish(self):
-        return ear.Tape(self.tab.run(f"recorder.finish({ear.RATE})"))
-
-
-def expect_songs(tape, start, seconds, refrains, skip=0):
-    """Checks that just these refrains are sung from `start`, and returns them in the same order."""
-    heard = [song for song in tape.levels(start, seconds, skip) if song.level > AUDIBLE]
-    names = [song.refrain for song in heard]
-    assert sorted(names) == sorted(refrains), f"at {start:.2f} s, heard {names}, not {refrains}"
-    return [heard[names.index(refrain)] for refrain in refrains]
 
 
 def a_whole_night_is_heard_as_it_is_scored(tab):
