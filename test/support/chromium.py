@@ -66,6 +66,19 @@ class Tab:
         self.wait_until("!window.isOldPage && document.querySelector('#go-on') != null")
         self.call("Page.removeScriptToEvaluateOnNewDocument", **added)
 
+    def leave_and_come_back(self, seconds=0):
+        """Goes to another page, and returns by Back to this one as the browser has kept it."""
+        self.run("window.isKept = true")
+        self.call("Page.navigate", url=self.address + "mask.svg")
+        self.wait_until("location.pathname == '/mask.svg' && document.readyState == 'complete'")
+        time.sleep(seconds)
+        history = self.call("Page.getNavigationHistory")
+        earlier = history["entries"][history["currentIndex"] - 1]
+        self.call("Page.navigateToHistoryEntry", entryId=earlier["id"])
+        self.wait_until("document.querySelector('#go-on, .encore') != null")
+        assert self.run("window.isKept"), "the browser loaded the page again"
+        self.settle()
+
     def press(self, key):
         code = 27 if key == "Escape" else 0  # The browser closes a dialog by the key's code.
         for kind in ["keyDown", "keyUp"]:
