@@ -8,7 +8,7 @@ import sys
 
 sys.dont_write_bytecode = True
 from support import chromium
-from support.session import SILENT, Session, expect_songs
+from support.session import ROUND, SILENT, Session, expect_songs
 
 
 def the_book_never_sings_over_a_song_that_was_left(tab):
@@ -27,7 +27,47 @@ def the_book_never_sings_over_a_song_that_was_left(tab):
     expect_songs(tape, pride, 3, ["pride"])
 
 
+def expect_every_sound_to_end(tab, leave):
+    session = Session(tab, 50, {"lessons": ["pride", "pride", "oath", "truth", "patience", "blood"]})
+    visits = []
+
+    def interrupt(sound, began, seconds=1.5):
+        leave()
+        shown = tab.run("document.querySelectorAll('.singing, .verse, #play-first:not(:empty)').length")
+        assert shown == 0, f"{sound} should show as over"
+        visits.append((sound, began, session.listen(seconds), seconds))
+
+    interrupt("a scene's first chord", session.go_on(1))
+    interrupt("the house's songs", session.go_on(1))
+    interrupt("the drum and a late song", session.go_on(1))
+    interrupt("the chorus's moral", session.press("4", 1))
+    interrupt("the finale", session.go_on(1), ROUND + 1)
+    interrupt("the finale's second round", session.click("Hear the finale again", ROUND + 1))
+    tab.press("b")
+    interrupt("a song from the book", session.click("Hear it", 1))
+    stopped = session.click("Hear it", 1)
+    session.click("Stop", 0.05)
+    interrupt("a song that's fading", stopped)
+    tape = session.finish()
+
+    for sound, began, back, seconds in visits:
+        assert tape.peak(began + 0.5, 0.5) > 0.01, f"{sound} should be heard at first"
+        assert tape.peak(back + 0.02, seconds - 0.02) < SILENT, f"{sound} should be silent afterward"
+
+
+def no_sound_outlasts_a_visit_to_another_page(tab):
+    expect_every_sound_to_end(tab, tab.leave_and_come_back)
+
+
+def no_sound_outlasts_a_freeze(tab):
+    expect_every_sound_to_end(tab, tab.freeze_and_thaw)
+
+
 with chromium.open_tab(os.environ["SITE"]) as tab:
-    for check in [the_book_never_sings_over_a_song_that_was_left]:
+    for check in [
+        the_book_never_sings_over_a_song_that_was_left,
+        no_sound_outlasts_a_visit_to_another_page,
+        no_sound_outlasts_a_freeze,
+    ]:
         check(tab)
         print("passed:", check.__name__.replace("_", " "))

@@ -79,6 +79,16 @@ class Tab:
         assert self.run("window.isKept"), "the browser loaded the page again"
         self.settle()
 
+    def freeze_and_thaw(self):
+        """Stops the page and starts it again, as a browser may do to a tab in the background."""
+        self.call("Emulation.setFocusEmulationEnabled", enabled=False)
+        for state in ["frozen", "active"]:
+            self.call("Page.setWebLifecycleState", state=state)
+
+        # Freezing hid the tab, and this shows it again.
+        self.call("Emulation.setFocusEmulationEnabled", enabled=True)
+        self.settle()
+
     def press(self, key):
         code = 27 if key == "Escape" else 0  # The browser closes a dialog by the key's code.
         for kind in ["keyDown", "keyUp"]:
