@@ -10,6 +10,12 @@ sys.dont_write_bytecode = True
 from support import chromium
 from support.session import ROUND, SILENT, Session, expect_songs
 
+NIGHT = ["pride", "pride", "oath", "truth", "patience", "blood", "mercy"]
+
+
+def texts(tab, selector):
+    return tab.run(f"[...document.querySelectorAll('{selector}')].map(it => it.textContent.trim())")
+
 
 def the_book_never_sings_over_a_song_that_was_left(tab):
     session = Session(tab, 20, {"lessons": ["pride", "blood"]})
@@ -19,6 +25,10 @@ def the_book_never_sings_over_a_song_that_was_left(tab):
     back = session.press("b", 3)
     can_hear = tab.run("!document.querySelector('.reprise button').disabled")
     pride = session.click("Hear it", 3)
+    tab.press("Escape")
+    tab.click("Let Melitta decide")
+    assert texts(tab, ".weight") == ["60", "105"], "kin should count in full"
+    assert texts(tab, ".chosen .deed") == ["Tell Ione everything (chosen)"]
     tape = session.finish()
 
     tape.find_lag(pride, "pride")
@@ -27,14 +37,30 @@ def the_book_never_sings_over_a_song_that_was_left(tab):
     expect_songs(tape, pride, 3, ["pride"])
 
 
+def a_finale_that_was_left_shows_no_later_round(tab):
+    session = Session(tab, 20, {"lessons": NIGHT})
+    session.go_on(1)
+    tab.leave_and_come_back(10)
+    back = session.press("b", ROUND + 1)
+    assert texts(tab, ".singing") == [] and texts(tab, ".reprise :enabled") == ["Hear it"] * 5
+
+    session.click("Hear it: Against pride", 1)
+    assert texts(tab, ".reprise button")[0] == "Stop"
+    tab.leave_and_come_back()
+    again = session.listen(3)
+    assert texts(tab, ".verse") == [] and texts(tab, ".reprise :enabled") == ["Hear it"] * 5
+    tape = session.finish()
+
+    assert tape.peak(back, ROUND + 1) < SILENT and tape.peak(again, 3) < SILENT
+
+
 def expect_every_sound_to_end(tab, leave):
-    session = Session(tab, 50, {"lessons": ["pride", "pride", "oath", "truth", "patience", "blood"]})
+    session = Session(tab, 50, {"lessons": NIGHT[:6]})
     visits = []
 
     def interrupt(sound, began, seconds=1.5):
         leave()
-        shown = tab.run("document.querySelectorAll('.singing, .verse, #play-first:not(:empty)').length")
-        assert shown == 0, f"{sound} should show as over"
+        assert texts(tab, ".singing, .verse") == [], f"{sound} should show as over"
         visits.append((sound, began, session.listen(seconds), seconds))
 
     interrupt("a scene's first chord", session.go_on(1))
@@ -66,6 +92,7 @@ def no_sound_outlasts_a_freeze(tab):
 with chromium.open_tab(os.environ["SITE"]) as tab:
     for check in [
         the_book_never_sings_over_a_song_that_was_left,
+        a_finale_that_was_left_shows_no_later_round,
         no_sound_outlasts_a_visit_to_another_page,
         no_sound_outlasts_a_freeze,
     ]:

@@ -39,6 +39,7 @@ claim never uses Speakers.play except [
 ]
 
 claim never uses web_audio.play except [Speakers.play]
+claim never uses web_audio.stop except [conductor.stop_on_leaving]
 
 // Nothing sends an audience home unless the player has agreed to it.
 claim before state.play_to_new_audience() { dialog.confirm returned true }

@@ -1,4 +1,5 @@
 // Plays the score of the current beat, or a song from the prompt book, and keeps time through it.
+import browser
 import ./music
 import ./refrain { Refrain }
 import ./score { Part }
@@ -6,6 +7,7 @@ import ./script/plot { Episode }
 import ./script/versions { Version }
 import ./sound/mix
 import ./sound/speakers { Speakers }
+import ./sound/web_audio
 import ./state
 
 const round_time = Duration.from_ms(music.eighths_in_round * music.ms_in_eighth)
@@ -43,6 +45,12 @@ task keep_time {
   }
 
   Speakers.play(mix.sounds_for(state.show))
+  count_rounds()
+}
+
+action count_rounds() {
+  restart if running
+
   for index in 0..@rounds.size {
     @turn = :round(index)
     await sleep(round_time)
@@ -99,6 +107,24 @@ task stop_at_close {
   run while not state.is_book_open
 
   stop_line()
+}
+
+// While the browser has a page put away, its sound stands still but its timers don't. So whatever
+// is being sung ends there.
+task stop_on_leaving {
+  window.on_pagehide(_ => stop_all())
+  document.on("freeze", _ => stop_all())
+  await sleep(forever)
+}
+
+fn stop_all() {
+  claim web_audio.stop called and @turn == :after_rounds
+
+  count_rounds.stop()
+
+  // This isn't an operation of Speakers, since a page that's being left can't call a test's fake.
+  web_audio.stop()
+  @turn = :after_rounds
 }
 
 task follow_mute {

@@ -60,3 +60,9 @@ test "the help says why the finale's buttons may not answer" {
   tab.click("How it works")
   expect tab.has_text(css(".help"), "its buttons wait until you pause")
 }
+
+test "the help says what leaving the page does to a song" {
+  tab = open_play()
+  tab.click("How it works")
+  expect tab.has_text(css(".help"), "whatever was being sung is over")
+}

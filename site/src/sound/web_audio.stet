@@ -16,12 +16,22 @@ pub fn play(sounds: [Sound]) {
   if sounds.is_empty() { return }
 
   // A browser allows sound only after a click or a key press, so this waits for the first sound.
-  if @rig is none and window.supports("AudioContext") { @rig = Rig(@is_muted) }
+  if @rig is none and window.supports("AudioContext") { @rig = Rig(AudioContext(), @is_muted) }
   ready = @rig else return
   wake(ready.context)
   buffers = sounds.map(sound => buffer_for(sound.clip))
   now = ready.context.current_time + 0.03
   for i, sound in sounds { @playing.push(ready.schedule(sound, buffers[i], now)) }
+}
+
+// The rig is replaced, since its echo and any fading sounds would otherwise still be heard.
+pub fn stop() {
+  used = @rig else return
+  for (source, _) in @playing { source.stop() }
+
+  @playing.clear()
+  used.master.disconnect()
+  @rig = Rig(used.context, @is_muted)
 }
 
 pub fn set_muted(is_off: Bool) {
@@ -75,8 +85,7 @@ fn master_volume(is_off: Bool) -> F64 {
 // Sounds go into the theater, which adds its echo, and out through the master volume.
 data Rig { context: AudioContext, theater: GainNode, master: GainNode }
 
-fn Rig.new(is_off: Bool) -> Rig {
-  context = AudioContext()
+fn Rig.new(context: AudioContext, is_off: Bool) -> Rig {
   theater = GainNode(context)
   master = GainNode(context, gain: master_volume(is_off))
 

@@ -35,6 +35,10 @@ pub view Help() {
       "If the book has tonight's leaning for the next scene, each card says what will be done there if you sing it. It can't tell until every refrain that so many would then know has a note that applies. A switch in the book turns these forecasts off."
     </p>
     <p>
+      <b>"Leaving ends a song. "</b>
+      "If you go to another page and come back, whatever was being sung is over. It still counts in full."
+    </p>
+    <p>
       <b>"You can't hurry past the finale. "</b>
       "If you were clicking quickly as it began, its buttons wait until you pause."
     </p>
