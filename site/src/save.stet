@@ -20,6 +20,8 @@ pub type Saved {
   }
   // Only a move or sending the audience home changes the place.
   claim every method except [carry_on, send_home] { @bookmark() == old @bookmark() }
+  // No choice is written here, where another tab could take it for a move.
+  claim every method { @is_muted == old @is_muted and @shows_forecasts == old @shows_forecasts }
 
 pub Saved is Json
 
