@@ -45,6 +45,9 @@ claim never uses web_audio.stop except [conductor.stop_on_leaving]
 claim before state.play_to_new_audience() { dialog.confirm returned true }
 claim never uses Saved.send_home except [state.play_to_new_audience]
 
+// Apart from that, only a moral or a next night moves the saved place in the play.
+claim never uses Saved.carry_on except [state.sing, state.play_to_same_audience]
+
 // Keeps the newest lines of the play in sight, and the finale's words each time that it starts.
 task follow_along {
   restart on state.show.beat, conductor.repeats

@@ -11,6 +11,7 @@ pub type Saved {
   lessons: List<Refrain> = [],
   is_new_night: Bool = false,
   pub readonly endings: List<Ending> = [],
+  // These two are only read, for a browser whose choices don't yet have keys of their own.
   pub readonly is_muted: Bool = false,
   pub readonly shows_forecasts: Bool = true,
 }
@@ -21,7 +22,9 @@ pub type Saved {
   // Only a move or sending the audience home changes the place.
   claim every method except [carry_on, send_home] { @bookmark() == old @bookmark() }
   // No choice is written here, where another tab could take it for a move.
-  claim every method { @is_muted == old @is_muted and @shows_forecasts == old @shows_forecasts }
+  claim every method {
+    @is_muted == old @is_muted and @shows_forecasts == old @shows_forecasts
+  }
 
 pub Saved is Json
 
@@ -60,7 +63,3 @@ pub fn Saved.send_home(edit self) {
   @lessons.clear()
   @is_new_night = true
 }
-
-pub fn Saved.toggle_sound(edit self) { @is_muted = not @is_muted }
-
-pub fn Saved.set_forecasts(edit self, is_on: Bool) { @shows_forecasts = is_on }

@@ -1,6 +1,7 @@
 // All that the page knows, and the moves that change it.
 import storage
 import widgets/dialog
+import ./choices { choice }
 import ./notes { Notes }
 import ./performance { Bookmark }
 import ./refrain { Refrain }
@@ -13,10 +14,13 @@ live saved = storage.slot("playhouse", Saved())
 // that was opened before there was a prompt book can't drop them.
 live saved_notes = storage.slot("prompt-book", Notes())
 
+live muted = choice("muted", @saved.value.is_muted)
+live forecasts = choice("forecasts", @saved.value.shows_forecasts)
+
 pub var show = Show(@saved.value.bookmark())
 pub live endings_seen = @saved.value.endings
-pub live is_muted = @saved.value.is_muted
-pub live shows_forecasts = @saved.value.shows_forecasts
+pub live is_muted = @muted.value
+pub live shows_forecasts = @forecasts.value
 pub live notes_taken = @saved_notes.value
 
 // Whether there's anyone to send home, in this tab or in the save.
@@ -70,6 +74,7 @@ pub fn play_to_new_audience() {
     place
   })
 
+  retry_choices()
   recall(last_place)
   Window.focus("go-on")
 }
@@ -80,9 +85,15 @@ pub fn play_to_same_audience() {
   move_to(next)
 }
 
-pub fn toggle_sound() { @saved.change(it => it.toggle_sound()) }
+pub fn toggle_sound() {
+  retry_saves()
+  @muted.set(not @is_muted)
+}
 
-pub fn set_forecasts(is_on: Bool) { @saved.change(it => it.set_forecasts(is_on)) }
+pub fn set_forecasts(is_on: Bool) {
+  retry_saves()
+  @forecasts.set(is_on)
+}
 
 pub fn open_book() { @is_book_open = true }
 
@@ -107,4 +118,20 @@ fn move_to(take next: Show) {
   }
 
   @show = next
+  retry_choices()
+}
+
+// What there was no room for is saved with the tab's next move or choice. The night goes first, and
+// never replaces what another tab has saved meanwhile.
+fn retry_saves() {
+  if @saved.has_failed {
+    @saved.change(_ => {})
+  }
+
+  retry_choices()
+}
+
+fn retry_choices() {
+  @muted.retry()
+  @forecasts.retry()
 }
