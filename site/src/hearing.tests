@@ -261,3 +261,24 @@ test "five people are enough to sing a line, but one that's forgotten has to be 
   play(tab, [:patience])
   expect knowers(tab)[2] == 25 and hear_line(tab, :wreck, :patience) == [haste_song]
 }
+
+test "M mutes the book's song and leaves it showing, and no other key reaches the play" {
+  tab = open_at_wreck()
+  start = Speakers.play.calls.size
+  tab.click("Hear it: Against pride")
+  tab.press("m")
+  expect Speakers.set_muted.calls.map(call => call.args.is_muted) == [false, true]
+  for key in ["1", "right"] { tab.press(key) }
+
+  wait(7600ms)
+  expect labels(tab) == ["Stop"] and words(tab) == [pride_words]
+  wait(200ms)
+  expect labels(tab) == ["Hear it"] and heard_since(start) == [pride_song]
+  tab.press("escape")
+  expect tab.attribute("Mute", "aria-pressed") == "true" and tab.is_visible("Choose a moral")
+
+  tab.click("How it works")
+  tab.press("m")
+  tab.click("Back to the play")
+  expect tab.attribute("Mute", "aria-pressed") == "false"
+}
