@@ -177,3 +177,33 @@ test "the finale's buttons don't wait for a pause if a key presses them, or brou
 
   expect tab.texts(css("h2")) == ["The Feast"]
 }
+
+test "wherever the focus is in the book or a leaflet, M mutes once, and no key reaches the play" {
+  set_time_limit(5m)
+  opener = each("Prompt book", "Endings 0/9", "How it works")
+  tab = open_play()
+  play(tab, [:pride])
+
+  // At an opening the arrow would go on, and at a decision a number would sing.
+  if each(false, true) { hear_decision(tab) }
+  (page, played) = (tab.texts(css("article")), Speakers.play.calls.size)
+  tab.click(opener)
+  title = tab.texts(css("dialog h2"))
+  var is_muted = false
+  for stop in tab.texts(css("dialog :is(h2, button, label)")) {
+    tab.focus(if stop == "Forecasts" { stop } else { css("dialog :is(h2, button)", text: stop) })
+    for is_held in [false, true, false] {
+      if is_held { hold(tab, "m") } else { tab.press("m") }
+      is_muted = not is_muted
+      expect Speakers.set_muted.calls.last()?.args.is_muted == is_muted
+    }
+
+    for key in ["right", "1", "2", "3", "4", "5", "6", "ctrl+m"] { tab.press(key) }
+
+    expect tab.texts(css("dialog h2")) == title
+  }
+
+  tab.press("escape")
+  expect (tab.texts(css("article")), Speakers.play.calls.size) == (page, played)
+  expect tab.attribute("Mute", "aria-pressed") == "{is_muted}"
+}
