@@ -13,10 +13,6 @@ from support.session import ROUND, SILENT, Session, expect_songs
 NIGHT = ["pride", "pride", "oath", "truth", "patience", "blood", "mercy"]
 
 
-def texts(tab, selector):
-    return tab.run(f"[...document.querySelectorAll('{selector}')].map(it => it.textContent.trim())")
-
-
 def the_book_never_sings_over_a_song_that_was_left(tab):
     session = Session(tab, 20, {"lessons": ["pride", "blood"]})
     session.go_on(1)
@@ -27,8 +23,8 @@ def the_book_never_sings_over_a_song_that_was_left(tab):
     pride = session.click("Hear it", 3)
     tab.press("Escape")
     tab.click("Let Melitta decide")
-    assert texts(tab, ".weight") == ["60", "105"], "kin should count in full"
-    assert texts(tab, ".chosen .deed") == ["Tell Ione everything (chosen)"]
+    assert tab.texts(".weight") == ["60", "105"], "kin should count in full"
+    assert tab.texts(".chosen .deed") == ["Tell Ione everything (chosen)"]
     tape = session.finish()
 
     tape.find_lag(pride, "pride")
@@ -42,13 +38,13 @@ def a_finale_that_was_left_shows_no_later_round(tab):
     session.go_on(1)
     tab.leave_and_come_back(10)
     back = session.press("b", ROUND + 1)
-    assert texts(tab, ".singing") == [] and texts(tab, ".reprise :enabled") == ["Hear it"] * 5
+    assert tab.texts(".singing") == [] and tab.texts(".reprise :enabled") == ["Hear it"] * 5
 
     session.click("Hear it: Against pride", 1)
-    assert texts(tab, ".reprise button")[0] == "Stop"
+    assert tab.texts(".reprise button")[0] == "Stop"
     tab.leave_and_come_back()
     again = session.listen(3)
-    assert texts(tab, ".verse") == [] and texts(tab, ".reprise :enabled") == ["Hear it"] * 5
+    assert tab.texts(".verse") == [] and tab.texts(".reprise :enabled") == ["Hear it"] * 5
     tape = session.finish()
 
     assert tape.peak(back, ROUND + 1) < SILENT and tape.peak(again, 3) < SILENT
@@ -60,7 +56,7 @@ def expect_every_sound_to_end(tab, leave):
 
     def interrupt(sound, began, seconds=1.5):
         leave()
-        assert texts(tab, ".singing, .verse") == [], f"{sound} should show as over"
+        assert tab.texts(".singing, .verse") == [], f"{sound} should show as over"
         visits.append((sound, began, session.listen(seconds), seconds))
 
     interrupt("a scene's first chord", session.go_on(1))

@@ -66,3 +66,9 @@ test "the help says what leaving the page does to a song" {
   tab.click("How it works")
   expect tab.has_text(css(".help"), "whatever was being sung is over")
 }
+
+test "the help says where M works" {
+  tab = open_play()
+  tab.click("How it works")
+  expect tab.has_text(css(".help"), "M also works in the prompt book and the list of endings.")
+}

@@ -1,4 +1,5 @@
 // The keyboard's shortcuts.
+import browser
 import widgets/shortcuts { Command }
 import ./refrain { Refrain }
 import ./state
@@ -19,4 +20,18 @@ pub fn run(move: Move) {
     :open_book => state.open_book()
     :mute => state.toggle_sound()
   }
+}
+
+// Whether the browser's own event is a fresh press of the key that mutes.
+pub fn is_mute(event: KeyboardEvent) -> Bool {
+  pressed = shortcuts.keys_of(KeyEvent {
+    key: event.key,
+    shift: event.shift_key,
+    ctrl: event.ctrl_key,
+    alt: event.alt_key,
+    meta: event.meta_key,
+    code: event.code,
+  })
+
+  not event.repeat and @commands.any(it => it.id is :mute and it.keys == pressed)
 }

@@ -101,6 +101,10 @@ class Tab:
         self.run(f"{buttons}.find(it => {names}.includes({json.dumps(label)})).click()")
         self.settle()
 
+    def texts(self, selector):
+        found = f"[...document.querySelectorAll({json.dumps(selector)})]"
+        return self.run(f"{found}.map(it => it.textContent.trim())")
+
     def settle(self):
         """Waits until the page has been drawn again."""
         self.run("new Promise(done => requestAnimationFrame(() => requestAnimationFrame(done)))")

@@ -42,6 +42,10 @@ pub view Help() {
       <b>"You can't hurry past the finale. "</b>
       "If you were clicking quickly as it began, its buttons wait until you pause."
     </p>
+    <p>
+      <b>"You can mute it from here. "</b>
+      "M also works in the prompt book and the list of endings. Muting and the forecast switch are shared by all your tabs."
+    </p>
   </div>
   <shortcuts.Sheet commands={keys.commands}/>
 }

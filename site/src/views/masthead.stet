@@ -1,4 +1,5 @@
 // The title, and the buttons that aren't part of the play.
+import browser
 import icons { Icon }
 import widgets/dialog
 import widgets/shortcuts
@@ -21,9 +22,20 @@ pub view Masthead() {
 
   // A dialog keeps its keys from the play, but the prompt book opens at any time.
   fn turn_to_book(event: KeyEvent) {
-    if @listener.press(event, keys.commands) != some(:open_book) { return }
+    if @listener.press(event, keys.commands) is not some(:open_book) { return }
     @leaflet = none
     state.open_book()
+  }
+
+  // M works there too. The dialog's own handler would miss it once the focus had left the dialog.
+  task listen_for_mute {
+    run while @leaflet is not none or state.is_book_open
+
+    window.on_keydown(
+      event => if keys.is_mute(event) { state.toggle_sound() },
+      capture: true,
+    )
+    await sleep(forever)
   }
 
   <header id="top">
