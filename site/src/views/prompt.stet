@@ -28,6 +28,7 @@ pub view Prompt(show: Show) {
 
 view Curtain() {
   var runs_before = clicks.runs
+  var was_hurried = true
 
   // Whether this click is part of a run that began before the finale. A key's count is 0.
   fn is_hurried(event: PointerEvent) -> Bool {
@@ -35,7 +36,10 @@ view Curtain() {
 
     // A screen reader may click with no pointer, and then the page hasn't noted it.
     clicks.note(event)
-    clicks.runs == @runs_before
+
+    // One that the browser counts as a repeat goes with the one before, however slowly it came.
+    if event.click_count == 1 { @was_hurried = clicks.runs == @runs_before }
+    @was_hurried
   }
 
   <button autofocus class="ghost" on.click={if not is_hurried(event) { conductor.sing_again() }}>
