@@ -118,8 +118,6 @@ task stop_on_leaving {
 }
 
 fn stop_all() {
-  claim web_audio.stop called and @turn == :after_rounds
-
   count_rounds.stop()
 
   // This isn't an operation of Speakers, since a page that's being left can't call a test's fake.

@@ -31,10 +31,7 @@ pub view Masthead() {
   task listen_for_mute {
     run while @leaflet is not none or state.is_book_open
 
-    window.on_keydown(
-      event => if keys.is_mute(event) { state.toggle_sound() },
-      capture: true,
-    )
+    window.on_keydown(event => if keys.is_mute(event) { state.toggle_sound() }, capture: true)
     await sleep(forever)
   }
 
