@@ -70,6 +70,22 @@ test "the songbook says how many people know each refrain" {
   ]
 }
 
+test "a moral reaches no more than the whole house" {
+  tab = open_play()
+  play(tab, [:pride; 3])
+  expect tab.texts(css(".fame"))[0] == "95 can't stop singing it"
+  for (title, lesson) in [
+    ("The Knock", "Now 100 people know it, up from 95."),
+    ("The Offer", "Everyone knew it already."),
+  ] {
+    hear_decision(tab)
+    tab.click("Sing Against pride")
+    expect tab.texts(css("h2")) == [title]
+    expect tab.texts(css(".lesson")) == ["Your chorus sings Against pride. {lesson}"]
+    tab.click("Next scene")
+  }
+}
+
 test "a double click sings one moral, and Choose a moral doesn't skip the choice" {
   set_time_limit(120s)
   tab = open_play()

@@ -1,7 +1,7 @@
 // Tests of keeping the player's two choices, muting and the forecast switch, beside the save.
 import random
 import test_tabs { BrowserTab, css, open_blank_tab, open_tab }
-import ./playing { Ears, knowers, night_b, open_play, play, read_book }
+import ./playing { Ears, knowers, night_b, open_play, play, read_book, send_home }
 import ./sound/speakers { Speakers }
 
 with test_tabs, Speakers = Ears {}
@@ -105,4 +105,28 @@ test "the choices in an old save are kept until they're changed, one at a time" 
   flip(tab, choice)
   tab.reload()
   expect choices(tab) == Choice.all.filter(it => it != choice)
+}
+
+test "if what's stored for muting can't be read, the sound is on, and nothing else is spoiled" {
+  tab = open_play()
+  play(tab, [:pride])
+  tab.click("Mute")
+  expect tab.stored(:local, "muted") == "true"
+  tab.store(:local, "muted", "envy")
+  tab.reload()
+  expect not has(tab, :muted) and tab.texts(css("[role=alert]")).all(it => it.is_blank())
+  expect tab.texts(css("#go-on")) == ["Carry on with scene 2"]
+  expect tab.is_visible("Your audience has kept its seats, and still knows its songs.")
+  expect tab.texts(css(".fame"))[0] == "35 can hum it"
+}
+
+test "muting, the forecast switch and the book all outlast sending the audience home" {
+  tab = open_play()
+  for choice in Choice.all { flip(tab, choice) }
+
+  play(tab, [:pride])
+  send_home(tab)
+  tab.reload()
+  expect choices(tab) == Choice.all and read_book(tab, "h3") == ["The Feast"]
+  expect not tab.is_visible("Your audience has kept its seats, and still knows its songs.")
 }

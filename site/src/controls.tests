@@ -31,6 +31,28 @@ test "keys do nothing to the play while the help is open" {
   expect tab.count(css(".spectator.untaught")) == 100
 }
 
+test "B turns from the endings to the book, and Escape then goes back to the play" {
+  tab = open_tab("/")
+  tab.click("Endings 0/9")
+  tab.press("b")
+  expect tab.count(css("dialog")) == 1 and tab.texts(css("dialog h2")) == ["Prompt book"]
+  tab.press("escape")
+  expect tab.count(css("dialog")) == 0 and tab.texts(css("#go-on")) == ["Raise the curtain"]
+}
+
+test "no shortcut works while the page asks about sending the audience home" {
+  tab = open_play()
+  play(tab, [:pride])
+  tab.click("Start over")
+  expect tab.has_text(css("dialog"), "You keep your endings and your prompt book.")
+  for key in ["m", "b", "right"] { tab.press(key) }
+
+  expect tab.count(css("dialog")) == 1 and tab.is_visible("Send this audience home?")
+  tab.click("Cancel")
+  expect tab.attribute("Mute", "aria-pressed") == "false"
+  expect tab.texts(css("#go-on")) == ["Listen to the house"]
+}
+
 test "on a phone or a small laptop, a long scene's outcome is in sight and nothing spills sideways" {
   set_time_limit(120s)
   (width, height) = each((360, 740), (1024, 640))

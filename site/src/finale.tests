@@ -114,3 +114,16 @@ test "the finale credits a song that held someone firm" {
   expect tab.texts(css(".chronicle li"))[2]
     == "Melitta: Keep the king's secret, held firm by Keep your word"
 }
+
+test "a night of one refrain can sway two deeds, and still end as it would have in silence" {
+  tab = open_play()
+  play(tab, [:truth; 7])
+  expect tab.texts(css("h2")) == ["The Open Door"]
+  expect tab.has_text(css("article"), "The audience takes up the 1 refrain that it still remembers")
+  expect tab.texts(css("article p")).last()
+    == "Had nobody sung at all, it would have ended just the same."
+  expect tab.texts(css(".chronicle li")).filter(it => it.contains("swayed by")) == [
+    "Melitta: Tell Ione everything, swayed by Tell the truth",
+    "Ione: Bolt the door, swayed by Tell the truth",
+  ]
+}
