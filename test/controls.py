@@ -1,22 +1,17 @@
 #!/usr/bin/env python3
 """Tries the built page with input that a page test can't give it."""
-import json
 import os
 import sys
 import time
 
 sys.dont_write_bytecode = True
 from support import chromium
-
-
-def load(tab, lessons):
-    save = json.dumps({"lessons": lessons})
-    tab.load(f"localStorage.clear(); localStorage.playhouse = {json.dumps(save)}")
+from support.saves import NIGHT_B, load
 
 
 def m_mutes_in_a_dialog_that_has_lost_the_focus(tab):
     for opener in ["Prompt book", "Endings 0/9", "How it works"]:
-        load(tab, ["pride"])
+        load(tab, {"lessons": ["pride"]})
         tab.click(opener)
         tab.run("document.activeElement.blur()")
         for key in ["m", "ArrowRight"]:
@@ -33,7 +28,7 @@ def click_at(tab, x, y, count):
 
 def a_slow_run_that_the_browser_counts_as_one_leaves_the_finale_alone(tab):
     tab.call("Emulation.setDeviceMetricsOverride", width=1366, height=768, deviceScaleFactor=1, mobile=False)
-    load(tab, ["pride", "pride", "oath", "truth", "patience", "blood", "mercy"])
+    load(tab, {"lessons": NIGHT_B})
     box = tab.run("document.querySelector('#go-on').getBoundingClientRect().toJSON()")
     point = (box["x"] + box["width"] * 0.75, box["y"] + box["height"] / 2)
     for count in [1, 2, 3, 4]:

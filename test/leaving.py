@@ -8,9 +8,8 @@ import sys
 
 sys.dont_write_bytecode = True
 from support import chromium
+from support.saves import NIGHT_B
 from support.session import ROUND, SILENT, Session, expect_songs
-
-NIGHT = ["pride", "pride", "oath", "truth", "patience", "blood", "mercy"]
 
 
 def the_book_never_sings_over_a_song_that_was_left(tab):
@@ -34,7 +33,7 @@ def the_book_never_sings_over_a_song_that_was_left(tab):
 
 
 def a_finale_that_was_left_shows_no_later_round(tab):
-    session = Session(tab, 20, {"lessons": NIGHT})
+    session = Session(tab, 20, {"lessons": NIGHT_B})
     session.go_on(1)
     tab.leave_and_come_back(10)
     back = session.press("b", ROUND + 1)
@@ -51,7 +50,7 @@ def a_finale_that_was_left_shows_no_later_round(tab):
 
 
 def expect_every_sound_to_end(tab, leave):
-    session = Session(tab, 50, {"lessons": NIGHT[:6]})
+    session = Session(tab, 50, {"lessons": NIGHT_B[:6]})
     visits = []
 
     def interrupt(sound, began, seconds=1.5):

@@ -5,20 +5,20 @@ import sys
 
 sys.dont_write_bytecode = True
 from support import chromium
+from support.saves import NIGHT_B
 from support.session import ROUND, SILENT, Session, expect_songs
 
 KEYS = {"pride": "1", "oath": "2", "patience": "3", "mercy": "4", "truth": "5", "blood": "6"}
 
-# This is finale.tests' proud night, whose audience is worked out there. Each scene has what the
-# audience sings before the decision, what it sings too late, and the chorus's moral.
-NIGHT = [
-    ([], [], "pride"),
-    (["pride"], [], "pride"),
-    ([], [], "oath"),
-    ([], [], "truth"),
-    (["pride"], [], "patience"),
-    (["pride"], [], "blood"),
-    (["pride", "patience"], ["blood"], "mercy"),
+# What the audience sings in each scene of night B: before the decision, and then too late.
+SONGS = [
+    ([], []),
+    (["pride"], []),
+    ([], []),
+    ([], []),
+    (["pride"], []),
+    (["pride"], []),
+    (["pride", "patience"], ["blood"]),
 ]
 FINALE = ["oath", "truth", "mercy", "blood", "patience", "pride"]
 
@@ -26,7 +26,7 @@ FINALE = ["oath", "truth", "mercy", "blood", "patience", "pride"]
 def a_whole_night_is_heard_as_it_is_scored(tab):
     session = Session(tab, 150, {})
     beats = []
-    for songs, late, moral in NIGHT:
+    for (songs, late), moral in zip(SONGS, NIGHT_B):
         beats.append((session.go_on(1.5), 1.5, "audience", []))
 
         # By now there's a strum, and the lyre's round and 12 songs are made in the background.
@@ -87,7 +87,7 @@ def muting_and_going_on_silence_a_song(tab):
 
 
 def a_new_audience_hears_no_more_of_the_finale(tab):
-    session = Session(tab, 40, {"lessons": [moral for _, _, moral in NIGHT]})
+    session = Session(tab, 40, {"lessons": NIGHT_B})
     first = session.go_on(3)
     again = session.click("Hear the finale again", 3)
     tab.click("New audience")
@@ -121,7 +121,7 @@ def the_book_sings_in_the_audiences_voices(tab):
 
 def the_books_song_fades_when_it_should(tab):
     # This opens in the lobby, so the book's song is the first sound that the page makes.
-    session = Session(tab, 40, {"lessons": [moral for _, _, moral in NIGHT]})
+    session = Session(tab, 40, {"lessons": NIGHT_B})
     tab.press("b")
     stopped = session.click("Hear it", 2)
     session.click("Stop", 4)

@@ -1,8 +1,7 @@
 """Plays the page a step at a time while it's recorded, and checks what was sung."""
-import json
 import pathlib
 
-from . import ear
+from . import ear, saves
 
 RECORDER = (pathlib.Path(__file__).parent / "recorder.js").read_text()
 ROUND = 7.68
@@ -15,10 +14,9 @@ SILENT = 0.001
 class Session:
     """One visit to the page. The tape stands still between steps, so slowness changes nothing."""
 
-    def __init__(self, tab, seconds, saved, setup=""):
+    def __init__(self, tab, seconds, save, setup=""):
         self.tab, self.now = tab, 0
-        save = f"localStorage.clear(); localStorage.playhouse = {json.dumps(json.dumps(saved))}"
-        tab.load(f"const TAPE_SECONDS = {seconds}; {save}; {setup}; {RECORDER}")
+        saves.load(tab, save, f"const TAPE_SECONDS = {seconds}; {setup}; {RECORDER}")
 
     def listen(self, seconds):
         """Returns when the listening began."""
