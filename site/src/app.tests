@@ -1,5 +1,6 @@
+// Tests of playing a scene, and of what the page shows of it.
 import test_tabs { BrowserTab, css }
-import ./playing { Ears, hear_decision, open_play, play }
+import ./helpers { Ears, hear_decision, open_play, play }
 import ./sound/speakers { Speakers }
 
 with test_tabs, Speakers = Ears {}

@@ -1,6 +1,6 @@
 // Tests of the keyboard, of small screens and of aimless clicking.
 import test_tabs { css, open_tab, wait }
-import ./playing { Ears, hear_decision, open_play, play }
+import ./helpers { Ears, hear_decision, open_play, play }
 import ./sound/speakers { Speakers }
 
 with test_tabs, Speakers = Ears {}

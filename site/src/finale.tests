@@ -1,5 +1,6 @@
+// Tests of the finale, and of where its buttons lead.
 import test_tabs { css, wait }
-import ./playing { Ears, hear_decision, next_night, open_play, play }
+import ./helpers { Ears, hear_decision, next_night, open_play, play }
 import ./refrain { Refrain }
 import ./sound/speakers { Speakers }
 

@@ -1,5 +1,6 @@
+// Tests of what the cards say of the next scene.
 import test_tabs { BrowserTab, css, open_tab }
-import ./playing {
+import ./helpers {
   Ears, forecasts, hear_decision, next_night, night_b, open_play, open_saved, play, read_notes,
   read_page, send_home,
 }

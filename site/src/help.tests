@@ -1,6 +1,6 @@
 // Tests that the help tells the rules as they're played.
 import test_tabs { css }
-import ./playing { Ears, hear_decision, open_play, play }
+import ./helpers { Ears, hear_decision, open_play, play }
 import ./sound/speakers { Speakers }
 
 with test_tabs, Speakers = Ears {}

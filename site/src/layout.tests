@@ -1,6 +1,6 @@
 // Tests of what's in sight, in windows of different sizes. They run in Chromium.
 import test_tabs { BoundingBox, BrowserTab, css, open_blank_tab, wait }
-import ./playing { Ears, forecasts, hear_decision, play, send_home }
+import ./helpers { Ears, forecasts, hear_decision, play, send_home }
 import ./refrain { Refrain }
 import ./sound/speakers { Speakers }
 

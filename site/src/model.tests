@@ -4,7 +4,7 @@ import test_tabs { BrowserTab, css, wait }
 import ./forecast { forecast_for }
 import ./notes { Notes }
 import ./pages { page_for }
-import ./playing { Ears, open_play }
+import ./helpers { Ears, open_play }
 import ./refrain { Refrain }
 import ./scene { Choice, Cue, Deed, Fit }
 import ./script/ending { ending_after }

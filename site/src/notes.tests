@@ -1,4 +1,4 @@
-import ./playing { night_a, night_b }
+import ./helpers { night_a, night_b }
 
 fn topics(lessons: [Refrain], episode: Episode) -> Set<Topic> {
   var notes = Notes()

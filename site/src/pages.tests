@@ -1,4 +1,4 @@
-import ./playing { night_b }
+import ./helpers { night_b }
 
 // The page after each list of morals has been sung to a new audience.
 fn page_after(audiences: [List<Refrain>], episode: Episode, endings: [Ending] = []) -> Page {

@@ -1,7 +1,7 @@
 // Tests that one press goes on once, however it's made.
 import random
 import test_tabs { BrowserTab, css, wait }
-import ./playing { Ears, hear_decision, knowers, night_a, night_b, open_play, open_saved, play }
+import ./helpers { Ears, hear_decision, knowers, night_a, night_b, open_play, open_saved, play }
 import ./sound/speakers { Speakers }
 
 with test_tabs, Speakers = Ears {}

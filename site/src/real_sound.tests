@@ -1,6 +1,6 @@
 // The other page tests have fake speakers. This one runs Web Audio itself, in Chromium.
 import test_tabs { css, wait }
-import ./playing { open_play, play }
+import ./helpers { open_play, play }
 
 test "the page sings, mutes and cuts a song short without an error" with test_tabs {
   set_time_limit(120s)

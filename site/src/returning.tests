@@ -1,6 +1,6 @@
 // Tests of an audience that comes back for another night.
 import test_tabs { css, wait }
-import ./playing { Ears, hear_decision, knowers, next_night, night_a, open_play, open_saved, play }
+import ./helpers { Ears, hear_decision, knowers, next_night, night_a, open_play, open_saved, play }
 import ./refrain { Refrain }
 import ./sound/speakers { Speakers }
 

@@ -1,6 +1,6 @@
 // Tests of sending the audience home, which can't be undone.
 import test_tabs { css, wait }
-import ./playing { Ears, knowers, night_a, open_play, play }
+import ./helpers { Ears, knowers, night_a, open_play, play }
 import ./sound/speakers { Speakers }
 
 with test_tabs, Speakers = Ears {}

@@ -2,7 +2,7 @@
 import random
 import test_tabs { BrowserTab, css, open_tab, wait }
 import ./performance { Bookmark, resume }
-import ./playing { Ears, hear_decision, knowers, next_night, night_a, open_play, open_saved, play }
+import ./helpers { Ears, hear_decision, knowers, next_night, night_a, open_play, open_saved, play }
 import ./refrain { Refrain }
 import ./sound/speakers { Speakers }
 

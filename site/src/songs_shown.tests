@@ -1,6 +1,6 @@
 // Tests of what the page shows while someone sings.
 import test_tabs { css, wait }
-import ./playing { Ears, hear_decision, open_play, play }
+import ./helpers { Ears, hear_decision, open_play, play }
 import ./sound/speakers { Speakers }
 
 with test_tabs, Speakers = Ears {}

@@ -1,5 +1,6 @@
+// Tests of keeping the place in the play and the endings, through reloads and old or damaged saves.
 import test_tabs { css, open_blank_tab, wait }
-import ./playing { Ears, hear_decision, next_night, night_a, open_play, open_saved, play }
+import ./helpers { Ears, hear_decision, next_night, night_a, open_play, open_saved, play }
 import ./refrain { Refrain }
 import ./sound/speakers { Speakers }
 

@@ -1,7 +1,7 @@
 // Tests of keeping the player's two choices, muting and the forecast switch, beside the save.
 import random
 import test_tabs { BrowserTab, css, open_blank_tab, open_tab }
-import ./playing { Ears, knowers, night_b, open_play, play, read_book, send_home }
+import ./helpers { Ears, knowers, night_b, open_play, play, read_book, send_home }
 import ./sound/speakers { Speakers }
 
 with test_tabs, Speakers = Ears {}

@@ -1,6 +1,6 @@
 // Tests of reading the prompt book.
 import test_tabs { css, open_tab }
-import ./playing {
+import ./helpers {
   Ears, hear_decision, night_b, open_play, play, read_book, read_notes, read_page, send_home,
 }
 import ./sound/speakers { Speakers }

@@ -1,6 +1,6 @@
 // Tests of hearing a song again from the prompt book.
 import test_tabs { BrowserTab, css, open_tab, wait }
-import ./playing {
+import ./helpers {
   Ears, hear_decision, knowers, next_night, night_b, open_play, open_saved, play, send_home,
 }
 import ./refrain { Refrain }

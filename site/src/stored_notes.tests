@@ -1,6 +1,6 @@
 // Tests of keeping the prompt book, through reloads, old saves, other tabs and full storage.
 import test_tabs { css, open_tab }
-import ./playing {
+import ./helpers {
   Ears, hear_decision, next_night, night_b, open_play, open_saved, play, read_book, read_page,
   send_home,
 }

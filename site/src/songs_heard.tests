@@ -1,6 +1,6 @@
 // Tests of what the page sends to the speakers.
 import test_tabs
-import ./playing { Ears, hear_decision, open_play, play }
+import ./helpers { Ears, hear_decision, open_play, play }
 import ./sound/mix { Clip }
 import ./sound/speakers { Speakers }
 

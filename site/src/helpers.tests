@@ -1,4 +1,4 @@
-// Steps that the page tests share.
+// The nights, steps and questions that the tests share.
 import test_tabs { BrowserTab, css, open_blank_tab, open_tab, wait }
 import ./refrain { Refrain }
 import ./script/plot { Episode }
