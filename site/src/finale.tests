@@ -1,24 +1,14 @@
 // Tests of the finale, and of where its buttons lead.
 import test_tabs { css, wait }
-import ./helpers { Ears, hear_decision, next_night, open_play, play }
+import ./helpers { Ears, hear_decision, next_night, night_b, open_play, play }
 import ./refrain { Refrain }
 import ./sound/speakers { Speakers }
 
 with test_tabs, Speakers = Ears {}
 
-// Worked by hand, the audience after each scene is:
-//   1. pride 35
-//   2. pride 70, having sung it
-//   3. pride 65, oath 25
-//   4. pride 60, oath 20, truth 25, since an unsworn oath fits the door only fairly well
-//   5. pride 70, oath 15, truth 20, patience 35
-//   6. pride 80, oath 10, truth 15, patience 30, blood 25
-//   7. pride 90, oath 5, truth 10, patience 40, blood 35, mercy 25
-const proud_night: List<Refrain> = [:pride, :pride, :oath, :truth, :patience, :blood, :mercy]
-
 test "the finale tells how the songs caused the ending" {
   tab = open_play()
-  play(tab, proud_night)
+  play(tab, night_b)
   expect tab.texts(css("h2")) == ["A Calm Morning"]
   expect tab.texts(css(".chronicle li")) == [
     "Theron: Take the lamp's oil",
@@ -35,7 +25,7 @@ test "the finale tells how the songs caused the ending" {
 
 test "the finale adds a surviving refrain with each round, in sight and in sound" {
   tab = open_play()
-  play(tab, proud_night)
+  play(tab, night_b)
   expect tab.texts(css("figcaption small")) == ["5 voices"]
   wait(8s)
   expect tab.texts(css("figcaption small")) == ["5 voices", "10 voices"]
@@ -60,7 +50,7 @@ test "the same audience remembers its songs, and can stop the tragedy before it 
   tab = open_play()
 
   // With pride in place of mercy at the end, everyone knows it.
-  play(tab, proud_night[..6] + [:pride])
+  play(tab, night_b[..6] + [:pride])
   next_night(tab)
   expect tab.has_text("Sing Against pride", "50 know the words")
   expect tab.has_text("Sing Keep your word", "2 half remember it")
@@ -78,7 +68,7 @@ test "the same audience remembers its songs, and can stop the tragedy before it 
 
 test "a new audience knows nothing, and the finale stops for it" {
   tab = open_play()
-  play(tab, proud_night)
+  play(tab, night_b)
   wait(1s)
   tab.click("New audience")
   tab.click("Send them home")
@@ -92,7 +82,7 @@ test "a new audience knows nothing, and the finale stops for it" {
 test "a double click on the way to the finale doesn't skip it" {
   set_time_limit(120s)
   tab = open_play()
-  play(tab, proud_night[..6])
+  play(tab, night_b[..6])
   hear_decision(tab)
   tab.click("Sing Show mercy")
   tab.double_click("On to the finale")

@@ -1,6 +1,8 @@
 // The nights, steps and questions that the tests share.
 import test_tabs { BrowserTab, css, open_blank_tab, open_tab, wait }
+import ./notes { Note }
 import ./refrain { Refrain }
+import ./script/ending { Ending }
 import ./script/plot { Episode }
 import ./sound/mix { Sound }
 import ./sound/speakers { Speakers }
@@ -16,7 +18,15 @@ pub Ears is Speakers {
 // It ends in "A Calm Morning", with 100 people who know pride and 95 who know kin.
 pub const night_a: List<Refrain> = [:pride, :pride, :pride, :pride, :blood, :blood, :blood]
 
-// It ends the same way, by "The Offer" and "The Storm", and teaches all six refrains.
+// It ends the same way, by "The Offer" and "The Storm", and all six refrains survive.
+// Worked by hand, the audience after each scene is:
+//   1. pride 35
+//   2. pride 70, having sung it
+//   3. pride 65, oath 25
+//   4. pride 60, oath 20, truth 25, since an unsworn oath fits the door only fairly well
+//   5. pride 70, oath 15, truth 20, patience 35
+//   6. pride 80, oath 10, truth 15, patience 30, blood 25
+//   7. pride 90, oath 5, truth 10, patience 40, blood 35, mercy 25
 pub const night_b: List<Refrain> = [:pride, :pride, :oath, :truth, :patience, :blood, :mercy]
 
 pub fn open_play() -> BrowserTab {
@@ -25,11 +35,46 @@ pub fn open_play() -> BrowserTab {
   tab
 }
 
-// Opens the page on a save that holds these morals.
-pub fn open_saved(morals: [Refrain], endings: Str = "") -> BrowserTab {
-  lessons = morals.map(it => "\"{it.name}\"").join(",")
+// A save with these morals and endings. It's written out here, and not by the page's own types, so
+// that a change to what they read fails a test. `more` has any other fields, such as `"a":true`.
+pub fn save_text(morals: [Refrain], endings: [Ending] = [], more: [Str] = []) -> Text {
+  lessons = morals.map(it => quoted(it.name)).join(",")
+  seen = endings.map(it => quoted(it.name)).join(",")
+  rest = more.map(it => ",{it}").join("")
+  `{"lessons":[` + lessons + `],"endings":[` + seen + `]` + rest + `}`
+}
+
+// A prompt book with these notes, which is written out for the same reason.
+pub fn book_text(notes: [Note]) -> Text { `{"taken":[` + notes.map(note_text).join(",") + `]}` }
+
+fn note_text(note: Note) -> Text {
+  topic = match note.topic {
+    :leaning => quoted("leaning")
+    :fit(refrain) => `{"fit":` + quoted(refrain.name) + `}`
+    :line(refrain) => `{"line":` + quoted(refrain.name) + `}`
+  }
+
+  (episode, version) = (quoted(note.episode.name), quoted(note.version.name))
+  `{"episode":` + episode + `,"topic":` + topic + `,"version":` + version + `}`
+}
+
+fn quoted(name: Str) -> Text { "\"{name}\"" }
+
+// Opens the page on a save. A tab with a `window` of its own has to run in Chromium, so it draws
+// few frames.
+pub fn open_saved(
+  morals: [Refrain],
+  endings: [Ending] = [],
+  more: [Str] = [],
+  window: (Int, Int)? = none,
+) -> BrowserTab {
   tab = open_blank_tab()
-  tab.store(:local, "playhouse", `{"lessons":[` + lessons + `],"endings":[` + endings + `]}`)
+  if window is some((width, height)) {
+    tab.resize(width, height)
+    tab.set_frame_rate(2)
+  }
+
+  tab.store(:local, "playhouse", save_text(morals, endings: endings, more: more))
   tab.visit("/")
   tab
 }

@@ -1,22 +1,15 @@
 // Tests of what's in sight, in windows of different sizes. They run in Chromium.
-import test_tabs { BoundingBox, BrowserTab, css, open_blank_tab, wait }
-import ./helpers { Ears, forecasts, hear_decision, play, send_home }
+import test_tabs { BoundingBox, BrowserTab, css, wait }
+import ./helpers { Ears, book_text, hear_decision, night_b, open_saved, play, send_home }
+import ./notes { Note, Topic }
 import ./refrain { Refrain }
 import ./sound/speakers { Speakers }
 
 with test_tabs, Speakers = Ears {}
 
-// All six refrains survive this night.
-const full_night: List<Refrain> = [:pride, :pride, :oath, :truth, :patience, :blood, :mercy]
-
 // Opens the play in a window of this size, and goes to whatever follows these morals.
 fn open_after(morals: [Refrain], width: Int, height: Int) -> BrowserTab {
-  lessons = morals.map(it => "\"{it.name}\"").join(",")
-  tab = open_blank_tab()
-  tab.resize(width, height)
-  tab.set_frame_rate(2)
-  tab.store(:local, "playhouse", `{"lessons":[` + lessons + `]}`)
-  tab.visit("/")
+  tab = open_saved(morals, window: (width, height))
   tab.click(css("#go-on"))
   wait(1s)
   tab
@@ -38,7 +31,7 @@ test "on a phone that's held sideways, the moral's words are in sight while it's
 
 test "on a phone, the finale's words are in sight when it's heard again" {
   set_time_limit(120s)
-  tab = open_after(full_night, 375, 553)
+  tab = open_after(night_b, 375, 553)
   tab.click("Hear the finale again")
   wait(1s)
   expect is_on_screen(tab.bounding_box(css(".singing .lyric")), 553)
@@ -75,7 +68,7 @@ test "in any window, all that's being sung is in sight, and so is the book's new
   (width, height) = each(windows)
 
   // The last scene has two songs, then a late one, and then the moral.
-  tab = open_after(full_night[..6], width, height)
+  tab = open_after(night_b[..6], width, height)
   for (button, songs, newest) in [
     ("Listen to the house", 2, ".option"),
     ("Let Theron decide", 1, ".late"),
@@ -124,7 +117,7 @@ test "in any window, the prompt book opens with the next scene's page at its top
   set_time_limit(5m)
   (width, height) = each(windows)
   tab = open_after([], width, height)
-  play(tab, full_night[..3])
+  play(tab, night_b[..3])
   send_home(tab)
   hear_decision(tab)
   tab.press("b")
@@ -142,10 +135,10 @@ test "in any window, each forecast can be read while the words being sung are in
   (width, height) = each(windows)
 
   // This second night has a late song in "The Wreck", and "The Keeper" has the longest forecasts.
-  tab = open_after(full_night[..5] + [:patience, :mercy, :blood], width, height)
-  topics = Refrain.all.map(it => `{"fit":"` + it.name + `"}`) + [`"leaning"`]
-  notes = topics.map(it => `{"episode":"keeper","version":"always","topic":` + it + `}`)
-  tab.store(:local, "prompt-book", `{"taken":[` + notes.join(",") + `]}`)
+  tab = open_after(night_b[..5] + [:patience, :mercy, :blood], width, height)
+  topics = Refrain.all.map(it => Topic.fit(it)) + [Topic.leaning]
+  notes = topics.map(topic => Note { episode: :keeper, topic, version: :always })
+  tab.store(:local, "prompt-book", book_text(notes))
   hear_decision(tab)
   wait(1s)
   expect tab.count(css(".forecast b")) == 6
@@ -196,7 +189,7 @@ test "on the smallest phone, a muted line is heard from the keyboard, with its w
 test "in any window, the book's reason to wait, each button and its words can be read" {
   set_time_limit(5m)
   (width, height) = each(windows)
-  tab = open_after(full_night, width, height)
+  tab = open_after(night_b, width, height)
   tab.press("b")
   wait(1s)
   expect tab.has_text(css("#play-first"), "The play comes first.")
@@ -214,7 +207,7 @@ test "in any window, the book's reason to wait, each button and its words can be
 test "in any window, a button at the very foot of the page brings its words into sight" {
   set_time_limit(5m)
   (width, height) = each(windows)
-  tab = open_after(full_night[..5], width, height)
+  tab = open_after(night_b[..5], width, height)
   tab.press("b")
   wait(1s)
   (leaves, button) = (css(".leaves"), css(".leaf:nth-of-type(6) button"))
@@ -229,7 +222,7 @@ test "in any window, a button at the very foot of the page brings its words into
 test "in any window, the book's word that nobody knows a song can be read with its button" {
   set_time_limit(5m)
   (width, height) = each(windows)
-  tab = open_after(full_night[..2], width, height)
+  tab = open_after(night_b[..2], width, height)
   send_home(tab)
   tab.press("b")
   wait(1s)

@@ -83,10 +83,8 @@ test "a double click or a held Enter on New audience doesn't answer its own ques
 }
 
 // Sings the last moral of night B, which leaves 90 people who know pride.
-fn open_before_finale(width: Int, height: Int) -> BrowserTab {
-  tab = open_saved(night_b[..6])
-  tab.resize(width, height)
-  tab.set_frame_rate(2)
+fn open_before_finale() -> BrowserTab {
+  tab = open_saved(night_b[..6], window: (1366, 768))
   tab.click("Carry on with scene 7")
   hear_decision(tab)
   tab.click("Sing Show mercy")
@@ -108,7 +106,7 @@ fn click_again(tab: BrowserTab) {
 test "hurrying on to the finale doesn't throw it away, and after a pause one click works" {
   set_time_limit(5m)
   (count, share) = (each(4, 10), each(0.75, 0.25))
-  tab = open_before_finale(1366, 768)
+  tab = open_before_finale()
   point_across(tab, "On to the finale", share)
   for _ in 0..count {
     wait(200ms)
@@ -129,7 +127,7 @@ test "no run that began before the finale presses any of its buttons, and the ne
   set_time_limit(5m)
   (way_in, seed) = (each(WayIn.all), each(0..3))
   var dice = random.new(seed * 3 + Int(way_in))
-  tab = open_before_finale(1366, 768)
+  tab = open_before_finale()
   if way_in == :from_lobby { tab.reload() }
   if way_in == :by_key_during_run {
     tab.click(css("h2"))
@@ -166,7 +164,7 @@ test "no run that began before the finale presses any of its buttons, and the ne
 
 test "the finale's buttons don't wait for a pause if a key presses them, or brought the finale on" {
   set_time_limit(120s)
-  tab = open_before_finale(1366, 768)
+  tab = open_before_finale()
   if each(false, true) {
     tab.click("On to the finale")
     tab.press_in("Same audience, next night", "enter")

@@ -1,6 +1,8 @@
 // Tests of an audience that comes back for another night.
 import test_tabs { css, wait }
-import ./helpers { Ears, hear_decision, knowers, next_night, night_a, open_play, open_saved, play }
+import ./helpers {
+  Ears, hear_decision, knowers, next_night, night_a, night_b, open_play, open_saved, play,
+}
 import ./refrain { Refrain }
 import ./sound/speakers { Speakers }
 
@@ -73,7 +75,7 @@ test "kin can stop the play for a second night running" {
 
 test "the half that remembers is rounded down, and may be too few to stop the play" {
   tab = open_play()
-  play(tab, [:pride, :pride, :oath, :truth, :patience, :blood, :mercy])
+  play(tab, night_b)
   expect knowers(tab) == [90, 5, 40, 25, 10, 35]
   next_night(tab)
   expect knowers(tab) == [45, 2, 20, 12, 5, 17]
@@ -96,14 +98,14 @@ test "only a returning night's first scene says that half have forgotten" {
 }
 
 test "a save from before people forgot is played again by today's rules, and keeps its endings" {
-  tab = open_saved(night_a + [:oath, :oath], endings: `"calm","no_tragedy"`)
+  tab = open_saved(night_a + [:oath, :oath], endings: [:calm, :no_tragedy])
   tab.click("Carry on with scene 2")
   expect knowers(tab) == [40, 37, 0, 0, 0, 23] and tab.is_visible("Endings 2/9")
 }
 
 test "an old save that now leads to another ending earns it once its finale is shown" {
   // These were once eight nights that ended at the feast. Now they're one, and then a whole play.
-  tab = open_saved(night_a + [:mercy; 8], endings: `"calm","no_tragedy"`)
+  tab = open_saved(night_a + [:mercy; 8], endings: [:calm, :no_tragedy])
   expect tab.is_visible("Endings 2/9")
   for _ in 0..2 {
     tab.click("Back to the finale")

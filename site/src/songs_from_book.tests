@@ -1,10 +1,13 @@
 // Tests of hearing a song again from the prompt book.
 import test_tabs { BrowserTab, css, open_tab, wait }
 import ./helpers {
-  Ears, hear_decision, knowers, next_night, night_b, open_play, open_saved, play, send_home,
+  Ears, book_text, hear_decision, knowers, next_night, night_b, open_play, open_saved, play,
+  send_home,
 }
+import ./notes { Note, Topic }
 import ./refrain { Refrain }
 import ./script/plot { Episode }
+import ./script/versions { Version }
 import ./sound/mix { Clip }
 import ./sound/speakers { Speakers }
 
@@ -175,13 +178,15 @@ test "after the finale's six rounds, one line is sung at a time, and the finale 
 test "another line of the same refrain starts it afresh, even on the same page" {
   // "The Knock" has a line for Word if Theron has sworn, and another if he hasn't.
   tab = open_saved([:oath])
-  notes = ["sworn", "not_sworn"].flat_map(
-    version => ["fit", "line"].map(
-      topic => `{"episode":"knock","version":"` + version + `","topic":{"` + topic + `":"oath"}}`
-    )
+  notes = [Version.sworn, :not_sworn].flat_map(
+    version => [Topic.fit(:oath), :line(:oath)].map(topic => Note {
+      episode: :knock,
+      topic,
+      version,
+    })
   )
-  leaning = `{"episode":"knock","version":"told","topic":"leaning"}`
-  tab.store(:local, "prompt-book", `{"taken":[` + (notes + [leaning]).join(",") + `]}`)
+  leaning = Note { episode: :knock, topic: :leaning, version: :told }
+  tab.store(:local, "prompt-book", book_text(notes + [leaning]))
   tab.press("b")
   start = Speakers.play.calls.size
   tab.click(css("dd:first-of-type button"))

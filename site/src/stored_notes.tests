@@ -1,9 +1,10 @@
 // Tests of keeping the prompt book, through reloads, old saves, other tabs and full storage.
 import test_tabs { css, open_tab }
 import ./helpers {
-  Ears, hear_decision, next_night, night_b, open_play, open_saved, play, read_book, read_page,
-  send_home,
+  Ears, book_text, hear_decision, next_night, night_b, open_play, open_saved, play, read_book,
+  read_page, save_text, send_home,
 }
+import ./notes { Note }
 import ./sound/speakers { Speakers }
 
 with test_tabs, Speakers = Ears {}
@@ -37,7 +38,7 @@ test "an old save starts with the scenes that have had their morals, and keeps t
   play(played, [:pride, :pride])
   book = read_book(played, ".leaf")
 
-  tab = open_saved([:pride, :pride], endings: `"calm","two_old_men"`)
+  tab = open_saved([:pride, :pride], endings: [:calm, :two_old_men])
   expect tab.is_visible("Carry on with scene 3")
   expect read_book(tab, "h3") == ["The Feast", "The Wreck"] and read_book(tab, ".leaf") == book
   send_home(tab)
@@ -48,12 +49,7 @@ test "an old save starts with the scenes that have had their morals, and keeps t
 test "what a tab with no book has played is noted, on catching up or on sending it home" {
   tab = open_play()
   play(tab, [:pride])
-  tab.store(
-    :local,
-    "playhouse",
-    `{"lessons":["pride","pride","oath"]}`,
-    is_heard: each(false, true),
-  )
+  tab.store(:local, "playhouse", save_text([:pride, :pride, :oath]), is_heard: each(false, true))
   if each(false, true) { send_home(tab) } else { play(tab, [:mercy]) }
   expect read_book(tab, "h3") == ["The Feast", "The Wreck", "The Keeper"]
 }
@@ -79,8 +75,8 @@ test "a tab that's behind still takes notes, which leave no tab behind" {
 
 test "a tab that slept through another's note doesn't write over it" {
   tab = open_play()
-  note = `{"episode":"gate","topic":"leaning","version":"knelt"}`
-  tab.store(:local, "prompt-book", `{"taken":[` + note + `]}`, is_heard: false)
+  note = Note { episode: :gate, topic: :leaning, version: :knelt }
+  tab.store(:local, "prompt-book", book_text([note]), is_heard: false)
   hear_decision(tab)
   tab.reload()
   expect read_book(tab, "h3") == ["The Feast", "The Gate"]
@@ -109,7 +105,7 @@ test "notes that couldn't be saved are saved with the next, once there's room" {
 }
 
 test "a book that can't be read starts again from the save's morals, and spoils nothing else" {
-  tab = open_saved([:pride], endings: `"calm"`)
+  tab = open_saved([:pride], endings: [:calm])
   tab.store(:local, "prompt-book", `{"taken":["envy"]}`)
   tab.reload()
   expect tab.is_visible("Carry on with scene 2") and tab.is_visible("Endings 1/9")

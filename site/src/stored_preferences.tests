@@ -1,7 +1,7 @@
 // Tests of keeping the player's two choices, muting and the forecast switch, beside the save.
 import random
-import test_tabs { BrowserTab, css, open_blank_tab, open_tab }
-import ./helpers { Ears, knowers, night_b, open_play, play, read_book, send_home }
+import test_tabs { BrowserTab, css, open_tab }
+import ./helpers { Ears, knowers, night_b, open_play, open_saved, play, read_book, send_home }
 import ./sound/speakers { Speakers }
 
 with test_tabs, Speakers = Ears {}
@@ -95,9 +95,7 @@ test "once there's room, a choice saves the tab's morals and its other choice to
 
 test "the choices in an old save are kept until they're changed, one at a time" {
   choice = each(Choice.all)
-  tab = open_blank_tab()
-  tab.store(:local, "playhouse", `{"lessons":["pride"],"is_muted":true,"shows_forecasts":false}`)
-  tab.visit("/")
+  tab = open_saved([:pride], more: [`"is_muted":true`, `"shows_forecasts":false`])
   tab.click("Carry on with scene 2")
   play(tab, [:pride])
   tab.reload()

@@ -51,17 +51,12 @@ test "a reload in the first scene of a second night stays in that night" {
 test "a save that doesn't say whether a night is new still finds its place" {
   (count, label) =
     each((2, "Carry on with scene 3"), (7, "Back to the finale"), (8, "Carry on with scene 2"))
-  lessons = List.filled(count, `"mercy"`).join(",")
-  tab = open_blank_tab()
-  tab.store(:local, "playhouse", `{"lessons":[` + lessons + `],"endings":[],"is_muted":false}`)
-  tab.visit("/")
+  tab = open_saved(List.filled(count, Refrain.mercy), more: [`"is_muted":false`])
   expect tab.texts(css("#go-on")) == [label]
 }
 
 test "a save that's been edited can't start a new night in the middle of one" {
-  tab = open_blank_tab()
-  tab.store(:local, "playhouse", `{"lessons":["pride"],"is_new_night":true}`)
-  tab.visit("/")
+  tab = open_saved([:pride], more: [`"is_new_night":true`])
   expect tab.texts(css("#go-on")) == ["Carry on with scene 2"]
 }
 

@@ -2,7 +2,9 @@
 import random
 import test_tabs { BrowserTab, css, open_tab, wait }
 import ./performance { Bookmark, resume }
-import ./helpers { Ears, hear_decision, knowers, next_night, night_a, open_play, open_saved, play }
+import ./helpers {
+  Ears, hear_decision, knowers, next_night, night_a, open_play, open_saved, play, save_text,
+}
 import ./refrain { Refrain }
 import ./sound/speakers { Speakers }
 
@@ -80,11 +82,10 @@ test "a tab that slept through another's save is behind all the same, and earns 
   tab = open_saved(night_a[..6])
   tab.click("Carry on with scene 7")
   hear_decision(tab)
-  tab.store(:local, "playhouse", `{"lessons":["mercy"]}`, is_heard: false)
+  tab.store(:local, "playhouse", save_text([:mercy]), is_heard: false)
   tab.click("Sing Stand by kin")
   expect says_moved_on(tab) and tab.is_visible("Carry on with scene 2")
-  expect tab.stored(:local, "playhouse") == `{"lessons":["mercy"]}`
-    and tab.is_visible("Endings 0/9")
+  expect tab.stored(:local, "playhouse") == save_text([:mercy]) and tab.is_visible("Endings 0/9")
 }
 
 test "a tab that's behind can send the audience home, and neither loses the other's ending" {
