@@ -1,3 +1,4 @@
+import ./helpers { taught }
 import ./scene { Cue, cue }
 
 fn apology(resolve: u8, cues: [Cue]) -> Scene {
@@ -12,13 +13,6 @@ fn apology(resolve: u8, cues: [Cue]) -> Scene {
     resolve,
     cues,
   }
-}
-
-fn taught(morals: [Refrain]) -> Audience {
-  var audience = Audience()
-  for moral in morals { audience.hear([], moral, false) }
-
-  audience
 }
 
 const against = cue(:pride, :perfect, :stay_silent, "")

@@ -1,11 +1,5 @@
+import ./helpers { taught }
 import ./scene { Fit, cue }
-
-fn taught(morals: [Refrain]) -> Audience {
-  var audience = Audience()
-  for moral in morals { audience.hear([], moral, false) }
-
-  audience
-}
 
 fn sung_by(audience: Audience, fits: [(Refrain, Fit)]) -> List<Refrain> {
   cues = fits.map(((refrain, fit)) => cue(refrain, fit, :kneel, ""))

@@ -1,6 +1,6 @@
 // Tests of the keyboard, of small screens and of aimless clicking.
 import test_tabs { css, open_tab, wait }
-import ./helpers { Ears, hear_decision, open_play, play }
+import ./helpers { Ears, hear_decision, is_muted, open_play, play }
 import ./sound/speakers { Speakers }
 
 with test_tabs, Speakers = Ears {}
@@ -18,7 +18,7 @@ test "a scene can be played from the keyboard, and a number sings only when it's
   expect tab.count(css(".spectator.patience")) == 25 and tab.count(css(".spectator.mercy")) == 0
   expect tab.is_focused("Next scene")
   tab.press("m")
-  expect tab.attribute("Mute", "aria-pressed") == "true"
+  expect is_muted(tab)
 }
 
 test "keys do nothing to the play while the help is open" {
@@ -49,7 +49,7 @@ test "no shortcut works while the page asks about sending the audience home" {
 
   expect tab.count(css("dialog")) == 1 and tab.is_visible("Send this audience home?")
   tab.click("Cancel")
-  expect tab.attribute("Mute", "aria-pressed") == "false"
+  expect not is_muted(tab)
   expect tab.texts(css("#go-on")) == ["Listen to the house"]
 }
 

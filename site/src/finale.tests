@@ -1,6 +1,8 @@
 // Tests of the finale, and of where its buttons lead.
 import test_tabs { css, wait }
-import ./helpers { Ears, hear_decision, next_night, night_b, open_play, play }
+import ./helpers {
+  Ears, hear_decision, last_heard, last_sounds, next_night, night_b, open_play, play,
+}
 import ./refrain { Refrain }
 import ./sound/speakers { Speakers }
 
@@ -33,7 +35,7 @@ test "the finale adds a surviving refrain with each round, in sight and in sound
   order: List<Refrain> = [:oath, :truth, :mercy, :blood, :patience, :pride]
   expect tab.texts(css(".singing .lyric")) == order.map(refrain => refrain.words())
 
-  sounds = Speakers.play.calls[Speakers.play.calls.size - 1].args.sounds
+  sounds = last_sounds()
   round_starts: List<Text> = ["0.00", "7.68", "15.36", "23.04", "30.72", "38.40"]
   for i, refrain in order {
     starts = sounds.filter(it => it.clip == :song(refrain, :crowd)).map(it => it.at.to_fixed(2))
@@ -96,7 +98,7 @@ test "the last chord is major only if the ending has some hope in it" {
   tab = open_play()
   play(tab, [moral; 7])
   expect tab.texts(css("h2")) == [title]
-  expect Speakers.play.calls.last()?.args.sounds.last()?.clip == :strum(is_major)
+  expect last_heard().last() == :strum(is_major)
 }
 
 test "the finale credits a song that held someone firm" {

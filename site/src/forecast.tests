@@ -1,8 +1,8 @@
 // Tests of what the cards say of the next scene.
 import test_tabs { BrowserTab, css, open_tab }
 import ./helpers {
-  Ears, forecasts, hear_decision, next_night, night_b, open_play, open_saved, play, read_notes,
-  read_page, send_home,
+  Ears, flip_forecasts, forecasts, hear_decision, next_night, night_b, open_play, open_saved, play,
+  read_notes, read_page, send_home,
 }
 import ./sound/speakers { Speakers }
 
@@ -23,12 +23,6 @@ fn sing_and_go_on(tab: BrowserTab, moral: Refrain) {
   tab.click("Next scene")
   expect forecasts(tab).is_empty()
   hear_decision(tab)
-}
-
-fn flip_switch(tab: BrowserTab) {
-  tab.press("b")
-  tab.click("Forecasts")
-  tab.press("escape")
 }
 
 test "a newcomer's first night has no forecasts" {
@@ -82,12 +76,12 @@ test "the cards tell more with each audience, but only from notes that apply ton
   expect read_notes(tab, :knock, :oath)
     == ["Fits fairly well and urges “Bolt the door” if Theron hasn't sworn to kill Lykos."]
 
-  flip_switch(tab)
+  flip_forecasts(tab)
   tab.reload()
   tab.click("Carry on with scene 3")
   hear_decision(tab)
   expect forecasts(tab).is_empty()
-  flip_switch(tab)
+  flip_forecasts(tab)
   expect forecasts(tab) == ["Let him in", unknown, unknown, unknown, unknown, "Let him in"]
 }
 
@@ -95,7 +89,7 @@ test "tabs share the switch, which puts none behind and stops no notes" {
   tab = open_play()
   other = open_tab("/")
   play(tab, [:pride])
-  flip_switch(other)
+  flip_forecasts(other)
   play(tab, [:pride])
   expect tab.texts(css("h2")) == ["The Keeper"]
   tab.press("b")

@@ -1,10 +1,11 @@
 // The nights, steps and questions that the tests share.
 import test_tabs { BrowserTab, css, open_blank_tab, open_tab, wait }
+import ./audience { Audience }
 import ./notes { Note }
 import ./refrain { Refrain }
 import ./script/ending { Ending }
 import ./script/plot { Episode }
-import ./sound/mix { Sound }
+import ./sound/mix { Clip, Sound }
 import ./sound/speakers { Speakers }
 
 // Speakers that make no sound, so that a test doesn't need a real browser.
@@ -14,6 +15,24 @@ pub Ears is Speakers {
   fn play(self, _sounds: [Sound]) {}
   fn set_muted(self, _is_muted: Bool) {}
 }
+
+// How many times the speakers have been told what to play.
+pub fn times_played() -> Int { Speakers.play.calls.size }
+
+pub fn last_sounds() -> List<Sound> { Speakers.play.calls[times_played() - 1].args.sounds }
+
+pub fn last_heard() -> List<Clip> { last_sounds().map(sound => sound.clip) }
+
+// All that the speakers have been given, after the first `count` times.
+pub fn heard_since(count: Int) -> List<List<Clip>> {
+  Speakers.play.calls[count..].map(call => call.args.sounds.map(sound => sound.clip))
+}
+
+// Each time that the speakers have been told whether they're muted, the first as the page opens.
+pub fn mutings() -> List<Bool> { Speakers.set_muted.calls.map(call => call.args.is_muted) }
+
+pub const pride_words =
+  "Stand tall, and call the lightning down. Make no great show before the town."
 
 // It ends in "A Calm Morning", with 100 people who know pride and 95 who know kin.
 pub const night_a: List<Refrain> = [:pride, :pride, :pride, :pride, :blood, :blood, :blood]
@@ -28,6 +47,14 @@ pub const night_a: List<Refrain> = [:pride, :pride, :pride, :pride, :blood, :blo
 //   6. pride 80, oath 10, truth 15, patience 30, blood 25
 //   7. pride 90, oath 5, truth 10, patience 40, blood 35, mercy 25
 pub const night_b: List<Refrain> = [:pride, :pride, :oath, :truth, :patience, :blood, :mercy]
+
+// An audience that has heard these morals, none of them apt, and has sung nothing itself.
+pub fn taught(morals: [Refrain]) -> Audience {
+  var audience = Audience()
+  for moral in morals { audience.hear([], moral, false) }
+
+  audience
+}
 
 pub fn open_play() -> BrowserTab {
   tab = open_tab("/")
@@ -114,6 +141,19 @@ pub fn send_home(tab: BrowserTab) {
   wait(1s)
   tab.click("Send them home")
   wait(1s)
+}
+
+pub fn is_muted(tab: BrowserTab) -> Bool {
+  pressed = tab.attribute("Mute", "aria-pressed")
+  expect pressed == "true" or pressed == "false"
+  pressed == "true"
+}
+
+// Opens the prompt book, flips its switch, and closes it again.
+pub fn flip_forecasts(tab: BrowserTab) {
+  tab.press("b")
+  tab.click("Forecasts")
+  tab.press("escape")
 }
 
 // Opens the prompt book, reads these parts of it, and closes it again.

@@ -1,6 +1,6 @@
 // Tests of what's in sight, in windows of different sizes. They run in Chromium.
 import test_tabs { BoundingBox, BrowserTab, css, wait }
-import ./helpers { Ears, book_text, hear_decision, night_b, open_saved, play, send_home }
+import ./helpers { Ears, book_text, hear_decision, mutings, night_b, open_saved, play, send_home }
 import ./notes { Note, Topic }
 import ./refrain { Refrain }
 import ./sound/speakers { Speakers }
@@ -183,7 +183,7 @@ test "on the smallest phone, a muted line is heard from the keyboard, with its w
 
   wait(500ms)
   expect tab.count(css(".verse")) == 0 and tab.is_focused("Hear it: Against pride")
-  expect Speakers.set_muted.calls.map(call => call.args.is_muted) == [false, true]
+  expect mutings() == [false, true]
 }
 
 test "in any window, the book's reason to wait, each button and its words can be read" {

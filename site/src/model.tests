@@ -4,7 +4,7 @@ import test_tabs { BrowserTab, css, wait }
 import ./forecast { forecast_for }
 import ./notes { Notes }
 import ./pages { page_for }
-import ./helpers { Ears, open_play }
+import ./helpers { Ears, last_heard, open_play }
 import ./refrain { Refrain }
 import ./scene { Choice, Cue, Deed, Fit }
 import ./script/ending { ending_after }
@@ -189,9 +189,7 @@ test "the pages and the forecasts agree with the model" (audiences: [[Refrain; 1
 
 // Checks that the speakers and the surtitles have just these refrains, and that the house has each.
 fn expect_sung(tab: BrowserTab, model: Model, refrains: [Refrain]) {
-  sounds = Speakers.play.calls[Speakers.play.calls.size - 1].args.sounds
-  expect sounds.map(it => it.clip).filter(it => it is :song(_, _))
-    == refrains.map(it => Clip.song(it, :crowd))
+  expect last_heard().filter(it => it is :song(_, _)) == refrains.map(it => Clip.song(it, :crowd))
   expect tab.texts(css("figcaption p"))
     == refrains.map(it => "{model.knowers[Int(it)]} voices {it.words()}")
   expect tab.count(css(".spectator.singing"))

@@ -1,7 +1,10 @@
 // Tests that one press goes on once, however it's made.
 import random
 import test_tabs { BrowserTab, css, wait }
-import ./helpers { Ears, hear_decision, knowers, night_a, night_b, open_play, open_saved, play }
+import ./helpers {
+  Ears, hear_decision, is_muted, knowers, mutings, night_a, night_b, open_play, open_saved, play,
+  times_played,
+}
 import ./sound/speakers { Speakers }
 
 with test_tabs, Speakers = Ears {}
@@ -67,7 +70,7 @@ test "at every beat, a double click or a held key does just what one press does"
 test "a held M mutes the sound once" {
   tab = open_play()
   hold(tab, "m")
-  expect Speakers.set_muted.calls.map(call => call.args.is_muted) == [false, true]
+  expect mutings() == [false, true]
 }
 
 test "a double click or a held Enter on New audience doesn't answer its own question" {
@@ -137,7 +140,7 @@ test "no run that began before the finale presses any of its buttons, and the ne
   }
 
   // The run wanders over every button and off them, by mouse or by finger, at an uneven pace.
-  (played, save) = (Speakers.play.calls.size, tab.stored(:local, "playhouse"))
+  (played, save) = (times_played(), tab.stored(:local, "playhouse"))
   buttons = tab.texts(css(".book footer button"))
   for _ in 0..5 + seed * 10 {
     wait(Duration.from_ms(dice.below(650)))
@@ -150,13 +153,13 @@ test "no run that began before the finale presses any of its buttons, and the ne
     }
 
     expect tab.texts(css("h2")) == ["A Calm Morning"] and tab.count(css("dialog")) == 0
-    expect (Speakers.play.calls.size, tab.stored(:local, "playhouse")) == (played, save)
+    expect (times_played(), tab.stored(:local, "playhouse")) == (played, save)
   }
 
   wait(750ms)
   tab.click(buttons[seed])
   match buttons[seed] {
-    "Hear the finale again" => expect Speakers.play.calls.size == played + 1
+    "Hear the finale again" => expect times_played() == played + 1
     "New audience" => expect tab.is_visible("Send this audience home?")
     else => expect tab.texts(css("h2")) == ["The Feast"]
   }
@@ -184,16 +187,16 @@ test "wherever the focus is in the book or a leaflet, M mutes once, and no key r
 
   // At an opening the arrow would go on, and at a decision a number would sing.
   if each(false, true) { hear_decision(tab) }
-  (page, played) = (tab.texts(css("article")), Speakers.play.calls.size)
+  (page, played) = (tab.texts(css("article")), times_played())
   tab.click(opener)
   title = tab.texts(css("dialog h2"))
-  var is_muted = false
+  var is_off = false
   for stop in tab.texts(css("dialog :is(h2, button, label)")) {
     tab.focus(if stop == "Forecasts" { stop } else { css("dialog :is(h2, button)", text: stop) })
     for is_held in [false, true, false] {
       if is_held { hold(tab, "m") } else { tab.press("m") }
-      is_muted = not is_muted
-      expect Speakers.set_muted.calls.last()?.args.is_muted == is_muted
+      is_off = not is_off
+      expect mutings().last() == is_off
     }
 
     for key in ["right", "1", "2", "3", "4", "5", "6", "ctrl+m"] { tab.press(key) }
@@ -202,6 +205,6 @@ test "wherever the focus is in the book or a leaflet, M mutes once, and no key r
   }
 
   tab.press("escape")
-  expect (tab.texts(css("article")), Speakers.play.calls.size) == (page, played)
-  expect tab.attribute("Mute", "aria-pressed") == "{is_muted}"
+  expect (tab.texts(css("article")), times_played()) == (page, played)
+  expect is_muted(tab) == is_off
 }

@@ -2,6 +2,7 @@
 import test_tabs { css, open_tab }
 import ./helpers {
   Ears, hear_decision, night_b, open_play, play, read_book, read_notes, read_page, send_home,
+  times_played,
 }
 import ./sound/speakers { Speakers }
 
@@ -65,12 +66,12 @@ test "the book opens at the next scene only while a moral is being chosen, and c
     ("Prompt book", "right"),
     ("Prompt book", "1"),  // This is a decision, but "The Knock" hasn't been seen.
   ] {
-    before = (tab.screen(), tab.stored(:local, "playhouse"), Speakers.play.calls.size)
+    before = (tab.screen(), tab.stored(:local, "playhouse"), times_played())
     tab.press("b")
     expect tab.is_focused(css(".prompt-book :is(h2, h3)", text: heading))
     for other in ["right", "2", "escape"] { tab.press(other) }
 
-    expect (tab.screen(), tab.stored(:local, "playhouse"), Speakers.play.calls.size) == before
+    expect (tab.screen(), tab.stored(:local, "playhouse"), times_played()) == before
     tab.press(key)
   }
 

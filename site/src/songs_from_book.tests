@@ -1,8 +1,8 @@
 // Tests of hearing a song again from the prompt book.
 import test_tabs { BrowserTab, css, open_tab, wait }
 import ./helpers {
-  Ears, book_text, hear_decision, knowers, next_night, night_b, open_play, open_saved, play,
-  send_home,
+  Ears, book_text, hear_decision, heard_since, is_muted, knowers, mutings, next_night, night_b,
+  open_play, open_saved, play, pride_words, send_home, times_played,
 }
 import ./notes { Note, Topic }
 import ./refrain { Refrain }
@@ -13,18 +13,12 @@ import ./sound/speakers { Speakers }
 
 with test_tabs, Speakers = Ears {}
 
-const pride_words = "Stand tall, and call the lightning down. Make no great show before the town."
 const haste_words = "Wait for morning. Let it be. Morning calms the wildest sea."
 const nobody_knows = "Nobody in the house knows this song."
 
 const pride_song: List<Clip> = [:ground, :song(:pride, :crowd)]
 const haste_song: List<Clip> = [:ground, :song(:patience, :crowd)]
 const fade: List<Clip> = []
-
-// All that the speakers have been given, after their first `count` calls.
-fn heard_since(count: Int) -> List<List<Clip>> {
-  Speakers.play.calls[count..].map(call => call.args.sounds.map(sound => sound.clip))
-}
 
 fn button_at(episode: Episode, refrain: Refrain) -> Text {
   css(".leaf:nth-of-type({Int(episode) + 1}) .entry:nth-child({Int(refrain) + 1}) button")
@@ -51,7 +45,7 @@ fn open_at_wreck() -> BrowserTab {
 
 test "the house sings a line's refrain once, with its words, and nobody learns it" {
   tab = open_at_wreck()
-  start = Speakers.play.calls.size
+  start = times_played()
   expect labels(tab) == ["Hear it"] and words(tab).is_empty()
   tab.click(button_at(:wreck, :pride))
   wait(7600ms)
@@ -72,7 +66,7 @@ test "the house sings a line's refrain once, with its words, and nobody learns i
 test "Stop fades the song, it starts afresh, and closing the book fades it too" {
   tab = open_play()
   play(tab, [:pride, :pride])
-  start = Speakers.play.calls.size
+  start = times_played()
   tab.press("b")
   tab.click("Hear it: Against pride")
   wait(2s)
@@ -88,12 +82,12 @@ test "Stop fades the song, it starts afresh, and closing the book fades it too" 
   tab.press("b")
   expect labels(tab) == ["Hear it"] and words(tab).is_empty()
   tab.press("escape")
-  expect Speakers.play.calls.size == start + 4
+  expect times_played() == start + 4
 }
 
 test "closing the book fades the lyre that rings on after the words" {
   tab = open_at_wreck()
-  start = Speakers.play.calls.size
+  start = times_played()
   tab.click("Hear it: Against pride")
   wait(7800ms)
   tab.press("escape")
@@ -103,7 +97,7 @@ test "closing the book fades the lyre that rings on after the words" {
 test "the play's song isn't cut short, and a line that's heard after it sways nobody" {
   tab = open_play()
   play(tab, [:pride, :blood])
-  start = Speakers.play.calls.size
+  start = times_played()
   tab.click("Listen to the house")
   for key in ["b", "escape", "b"] { tab.press(key) }
 
@@ -145,7 +139,7 @@ test "a book with no lines has no buttons, and nothing to explain" {
 test "after the finale's six rounds, one line is sung at a time, and the finale stays over" {
   tab = open_play()
   play(tab, night_b)
-  start = Speakers.play.calls.size
+  start = times_played()
   tab.press("b")
   expect labels(tab) == List.filled(5, "Hear it")
   for episode in [Episode.wreck, :offer, :apology, :storm] {
@@ -188,7 +182,7 @@ test "another line of the same refrain starts it afresh, even on the same page" 
   leaning = Note { episode: :knock, topic: :leaning, version: :told }
   tab.store(:local, "prompt-book", book_text(notes + [leaning]))
   tab.press("b")
-  start = Speakers.play.calls.size
+  start = times_played()
   tab.click(css("dd:first-of-type button"))
   wait(5s)
   expect labels(tab) == ["Stop", "Hear it"]
@@ -204,7 +198,7 @@ test "another tab hears nothing, finds the save as it was, and isn't put behind"
   second.click("Carry on with scene 2")
   hear_decision(second)
   before = (saved(first), second.screen())
-  start = Speakers.play.calls.size
+  start = times_played()
   first.click("Hear it: Against pride")
   wait(1s)
   expect heard_since(start) == [pride_song] and (saved(first), second.screen()) == before
@@ -223,7 +217,7 @@ test "a new audience can't sing a line from the book until it has been taught th
     tab.click("Raise the curtain")
   }
 
-  start = Speakers.play.calls.size
+  start = times_played()
   tab.press("b")
   expect knowers(tab) == [0, 0, 0, 0, 0, 0] and tab.count(css(".leaf .line")) == 1
   expect tab.is_disabled(button_at(:wreck, :pride))
@@ -232,7 +226,7 @@ test "a new audience can't sing a line from the book until it has been taught th
 
   tab.press("escape")
   play(tab, [:pride])
-  taught = Speakers.play.calls.size
+  taught = times_played()
   tab.press("b")
   expect knowers(tab) == [35, 0, 0, 0, 0, 0] and tab.count(css(".unknown")) == 0
   tab.click("Hear it: Against pride")
@@ -241,7 +235,7 @@ test "a new audience can't sing a line from the book until it has been taught th
 
 // Opens the book, presses a line's button, and gives what the speakers got before it's closed.
 fn hear_line(tab: BrowserTab, episode: Episode, refrain: Refrain) -> List<List<Clip>> {
-  start = Speakers.play.calls.size
+  start = times_played()
   tab.press("b")
   tab.click(button_at(episode, refrain))
   heard = heard_since(start)
@@ -269,10 +263,10 @@ test "five people are enough to sing a line, but one that's forgotten has to be 
 
 test "M mutes the book's song and leaves it showing, and no other key reaches the play" {
   tab = open_at_wreck()
-  start = Speakers.play.calls.size
+  start = times_played()
   tab.click("Hear it: Against pride")
   tab.press("m")
-  expect Speakers.set_muted.calls.map(call => call.args.is_muted) == [false, true]
+  expect mutings() == [false, true]
   for key in ["1", "right"] { tab.press(key) }
 
   wait(7600ms)
@@ -280,10 +274,10 @@ test "M mutes the book's song and leaves it showing, and no other key reaches th
   wait(200ms)
   expect labels(tab) == ["Hear it"] and heard_since(start) == [pride_song]
   tab.press("escape")
-  expect tab.attribute("Mute", "aria-pressed") == "true" and tab.is_visible("Choose a moral")
+  expect is_muted(tab) and tab.is_visible("Choose a moral")
 
   tab.click("How it works")
   tab.press("m")
   tab.click("Back to the play")
-  expect tab.attribute("Mute", "aria-pressed") == "false"
+  expect not is_muted(tab)
 }

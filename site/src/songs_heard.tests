@@ -1,14 +1,11 @@
 // Tests of what the page sends to the speakers.
 import test_tabs
-import ./helpers { Ears, hear_decision, open_play, play }
-import ./sound/mix { Clip }
+import ./helpers {
+  Ears, hear_decision, is_muted, last_heard, mutings, open_play, play, times_played,
+}
 import ./sound/speakers { Speakers }
 
 with test_tabs, Speakers = Ears {}
-
-fn last_heard() -> List<Clip> {
-  Speakers.play.calls[Speakers.play.calls.size - 1].args.sounds.map(sound => sound.clip)
-}
 
 test "the chorus sings the chosen moral, and the audience sings it back before the drum" {
   tab = open_play()
@@ -33,10 +30,10 @@ test "two songs are sung together" {
 
 test "muting doesn't restart a song" {
   tab = open_play()
-  played = Speakers.play.calls.size
+  played = times_played()
   tab.click("Mute")
-  expect tab.attribute("Mute", "aria-pressed") == "true"
+  expect is_muted(tab)
   tab.click("Mute")
-  expect Speakers.set_muted.calls.map(call => call.args.is_muted) == [false, true, false]
-  expect Speakers.play.calls.size == played
+  expect mutings() == [false, true, false]
+  expect times_played() == played
 }

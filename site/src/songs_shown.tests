@@ -1,25 +1,23 @@
 // Tests of what the page shows while someone sings.
 import test_tabs { css, wait }
-import ./helpers { Ears, hear_decision, open_play, play }
+import ./helpers { Ears, hear_decision, open_play, play, pride_words }
 import ./sound/speakers { Speakers }
 
 with test_tabs, Speakers = Ears {}
-
-const pride = "Stand tall, and call the lightning down. Make no great show before the town."
 
 test "the audience sings the words that the chorus sang, in just the seats that know them" {
   tab = open_play()
   hear_decision(tab)
   expect tab.count(css(".spectator.untaught")) == 100 and tab.count(css("figcaption p")) == 0
   tab.click("Sing Against pride")
-  expect tab.texts(css("figcaption p")) == ["Chorus {pride}"]
+  expect tab.texts(css("figcaption p")) == ["Chorus {pride_words}"]
   expect tab.count(css(".chorus.singing")) == 1 and tab.count(css(".spectator.singing")) == 0
   expect tab.count(css(".spectator.pride")) == 35
 
   tab.click("Next scene")
   expect tab.count(css(".singing")) == 0 and tab.count(css("figcaption p")) == 0
   tab.click("Listen to the house")
-  expect tab.texts(css("figcaption p")) == ["35 voices {pride}"]
+  expect tab.texts(css("figcaption p")) == ["35 voices {pride_words}"]
   expect tab.count(css(".chorus.singing")) == 0 and tab.count(css(".spectator.singing")) == 35
 }
 
@@ -30,7 +28,7 @@ test "a song lasts for one round, and its words stay up afterward" {
   wait(7500ms)
   expect tab.count(css(".spectator.singing")) == 35
   wait(300ms)
-  expect tab.count(css(".singing")) == 0 and tab.texts(css(".lyric")) == [pride]
+  expect tab.count(css(".singing")) == 0 and tab.texts(css(".lyric")) == [pride_words]
 }
 
 test "a song that's cut short doesn't end the next one early" {

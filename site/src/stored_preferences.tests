@@ -1,7 +1,10 @@
 // Tests of keeping the player's two choices, muting and the forecast switch, beside the save.
 import random
 import test_tabs { BrowserTab, css, open_tab }
-import ./helpers { Ears, knowers, night_b, open_play, open_saved, play, read_book, send_home }
+import ./helpers {
+  Ears, flip_forecasts, is_muted, knowers, night_b, open_play, open_saved, play, read_book,
+  send_home,
+}
 import ./sound/speakers { Speakers }
 
 with test_tabs, Speakers = Ears {}
@@ -9,14 +12,11 @@ with test_tabs, Speakers = Ears {}
 type Choice = muted | forecasts_off
 
 fn flip(tab: BrowserTab, choice: Choice) {
-  if choice == :muted { return tab.press("m") }
-  tab.press("b")
-  tab.click("Forecasts")
-  tab.press("escape")
+  if choice == :muted { tab.press("m") } else { flip_forecasts(tab) }
 }
 
 fn has(tab: BrowserTab, choice: Choice) -> Bool {
-  if choice == :muted { return tab.attribute("Mute", "aria-pressed") == "true" }
+  if choice == :muted { return is_muted(tab) }
   tab.press("b")
   is_on = tab.is_checked("Forecasts")
   tab.press("escape")

@@ -1,6 +1,8 @@
 // Tests of keeping the place in the play and the endings, through reloads and old or damaged saves.
 import test_tabs { css, open_blank_tab, wait }
-import ./helpers { Ears, hear_decision, next_night, night_a, open_play, open_saved, play }
+import ./helpers {
+  Ears, hear_decision, is_muted, mutings, next_night, night_a, open_play, open_saved, play,
+}
 import ./refrain { Refrain }
 import ./sound/speakers { Speakers }
 
@@ -14,7 +16,7 @@ test "after a reload, the play carries on with the same audience" {
   tab.click("Carry on with scene 3")
   expect tab.texts(css("h2")) == ["The Keeper"]
   expect tab.has_text("Sing Against pride", "70 know the words")
-  expect Speakers.set_muted.calls.last()?.args.is_muted == true
+  expect mutings().last() == true
 }
 
 test "a reload finds the finale, or the second night" {
@@ -100,7 +102,7 @@ test "the play can be played and muted when storage is full" {
   tab.set_storage_full(true)
   play(tab, [:pride])
   tab.click("Mute")
-  expect tab.texts(css("h2")) == ["The Wreck"] and tab.attribute("Mute", "aria-pressed") == "true"
+  expect tab.texts(css("h2")) == ["The Wreck"] and is_muted(tab)
 }
 
 test "whatever finale a save leads to, the ending that's shown is the one that's listed" {

@@ -3,7 +3,8 @@ import random
 import test_tabs { BrowserTab, css, open_tab, wait }
 import ./performance { Bookmark, resume }
 import ./helpers {
-  Ears, hear_decision, knowers, next_night, night_a, open_play, open_saved, play, save_text,
+  Ears, hear_decision, is_muted, knowers, next_night, night_a, open_play, open_saved, play,
+  save_text, send_home,
 }
 import ./refrain { Refrain }
 import ./sound/speakers { Speakers }
@@ -58,7 +59,7 @@ test "muting leaves no tab behind, and doesn't bring one up to date" {
   hear_decision(first)
   first.click("Sing Keep your word")
   expect first.texts(css(".lesson b")) == ["Keep your word"] and not says_moved_on(first)
-  expect first.attribute("Mute", "aria-pressed") == "true"
+  expect is_muted(first)
 
   second.click("Mute")
   second.click("Carry on with scene 2")
@@ -191,10 +192,7 @@ test "however two tabs take turns, neither replaces the other's night unasked" {
     match dice.below(12) {
       0 => {
         if model.tabs[index].lessons.is_empty() and model.save.lessons.is_empty() { continue }
-        tab.click("Start over")
-        wait(1s)
-        tab.click("Send them home")
-        wait(1s)
+        send_home(tab)
         model.save = Bookmark {}
         model.tabs[index] = model.save
       }
