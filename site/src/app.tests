@@ -87,18 +87,6 @@ test "a moral reaches no more than the whole house" {
   }
 }
 
-test "a double click sings one moral, and Choose a moral doesn't skip the choice" {
-  set_time_limit(120s)
-  tab = open_play()
-  hear_decision(tab)
-  tab.click("Choose a moral")
-  expect tab.is_focused(css("#songbook")) and tab.is_enabled("Sing Show mercy")
-  tab.double_click("Sing Show mercy")
-  expect tab.has_text("Sing Show mercy", "25 can hum it")
-  tab.click("Next scene")
-  expect tab.texts(css("h2")) == ["The Wreck"]
-}
-
 test "the stage shows who is in the scene, and what they did" {
   tab = open_play()
   expect tab.texts(css(".figure text")) == ["Theron", "Melitta"] and tab.count(css(".flame")) == 1
@@ -125,4 +113,10 @@ test "the bars are as long as the numbers beside them" {
 
 fn width_of(tab: BrowserTab, selector: Str) -> Text {
   (tab.attribute(css(selector), "style") else "").cut(';').0
+}
+
+test "the page stands up to random steps" {
+  set_time_limit(120s)
+  tab = open_play()
+  tab.run_random_steps(60)
 }

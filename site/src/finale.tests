@@ -81,16 +81,6 @@ test "a new audience knows nothing, and the finale stops for it" {
     == ["Coming next: A grieving man is about to say something in anger."]
 }
 
-test "a double click on the way to the finale doesn't skip it" {
-  set_time_limit(120s)
-  tab = open_play()
-  play(tab, night_b[..6])
-  hear_decision(tab)
-  tab.click("Sing Show mercy")
-  tab.double_click("On to the finale")
-  expect tab.texts(css("h2")) == ["A Calm Morning"]
-}
-
 test "the last chord is major only if the ending has some hope in it" {
   // Mercy lets Lykos in and then gives him up, but it pardons him too.
   (moral, title, is_major) =

@@ -143,6 +143,14 @@ pub fn send_home(tab: BrowserTab) {
   wait(1s)
 }
 
+// Holds a key down until it has repeated three times.
+pub fn hold(tab: BrowserTab, key: Str) {
+  tab.key_down(key)
+  for _ in 0..3 { tab.key_repeat(key) }
+
+  tab.key_up(key)
+}
+
 pub fn is_muted(tab: BrowserTab) -> Bool {
   pressed = tab.attribute("Mute", "aria-pressed")
   expect pressed == "true" or pressed == "false"

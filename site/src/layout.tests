@@ -1,6 +1,8 @@
 // Tests of what's in sight, in windows of different sizes. They run in Chromium.
 import test_tabs { BoundingBox, BrowserTab, css, wait }
-import ./helpers { Ears, book_text, hear_decision, mutings, night_b, open_saved, play, send_home }
+import ./helpers {
+  Ears, book_text, hear_decision, mutings, night_b, open_play, open_saved, play, send_home,
+}
 import ./notes { Note, Topic }
 import ./refrain { Refrain }
 import ./sound/speakers { Speakers }
@@ -17,6 +19,20 @@ fn open_after(morals: [Refrain], width: Int, height: Int) -> BrowserTab {
 
 fn is_on_screen(box: BoundingBox, height: Int) -> Bool {
   box.y > -1.0 and box.y + box.height < F64(height) + 1.0
+}
+
+test "on a phone or a small laptop, a long scene's outcome is in sight and nothing spills sideways" {
+  set_time_limit(120s)
+  (width, height) = each((360, 740), (1024, 640))
+  tab = open_play()
+  tab.resize(width, height)
+  play(tab, [:truth, :oath])
+  hear_decision(tab)
+  wait(1s)
+  outcome = tab.bounding_box(css(".outcome"))
+  expect outcome.y > 0.0 and outcome.y + outcome.height <= tab.bounding_box(css(".book footer")).y
+  expect not outcome.overlaps(tab.bounding_box(css(".theater")))
+  expect not tab.overflows_horizontally(css("html"))
 }
 
 test "on a phone that's held sideways, the moral's words are in sight while it's sung" {

@@ -1,20 +1,12 @@
-// Tests that one press goes on once, however it's made.
+// Tests of which clicks count. Those of a double click try a held key too, since both count once.
 import random
 import test_tabs { BrowserTab, css, wait }
 import ./helpers {
-  Ears, hear_decision, is_muted, knowers, mutings, night_a, night_b, open_play, open_saved, play,
-  times_played,
+  Ears, hear_decision, hold, knowers, night_a, night_b, open_play, open_saved, play, times_played,
 }
 import ./sound/speakers { Speakers }
 
 with test_tabs, Speakers = Ears {}
-
-fn hold(tab: BrowserTab, key: Str) {
-  tab.key_down(key)
-  for _ in 0..3 { tab.key_repeat(key) }
-
-  tab.key_up(key)
-}
 
 test "a double click or a held arrow leaves the audience singing, and another press goes on" {
   set_time_limit(120s)
@@ -67,12 +59,6 @@ test "at every beat, a double click or a held key does just what one press does"
   }
 }
 
-test "a held M mutes the sound once" {
-  tab = open_play()
-  hold(tab, "m")
-  expect mutings() == [false, true]
-}
-
 test "a double click or a held Enter on New audience doesn't answer its own question" {
   set_time_limit(120s)
   tab = open_saved(night_a)
@@ -82,6 +68,28 @@ test "a double click or a held Enter on New audience doesn't answer its own ques
   if each(false, true) { hold(tab, "enter") } else { tab.double_click("New audience") }
   expect tab.is_visible("Send this audience home?")
   tab.press("escape")
+  expect tab.texts(css("h2")) == ["A Calm Morning"]
+}
+
+test "a double click sings one moral, and Choose a moral doesn't skip the choice" {
+  set_time_limit(120s)
+  tab = open_play()
+  hear_decision(tab)
+  tab.click("Choose a moral")
+  expect tab.is_focused(css("#songbook")) and tab.is_enabled("Sing Show mercy")
+  tab.double_click("Sing Show mercy")
+  expect tab.has_text("Sing Show mercy", "25 can hum it")
+  tab.click("Next scene")
+  expect tab.texts(css("h2")) == ["The Wreck"]
+}
+
+test "a double click on the way to the finale doesn't skip it" {
+  set_time_limit(120s)
+  tab = open_play()
+  play(tab, night_b[..6])
+  hear_decision(tab)
+  tab.click("Sing Show mercy")
+  tab.double_click("On to the finale")
   expect tab.texts(css("h2")) == ["A Calm Morning"]
 }
 
@@ -177,34 +185,4 @@ test "the finale's buttons don't wait for a pause if a key presses them, or brou
   }
 
   expect tab.texts(css("h2")) == ["The Feast"]
-}
-
-test "wherever the focus is in the book or a leaflet, M mutes once, and no key reaches the play" {
-  set_time_limit(5m)
-  opener = each("Prompt book", "Endings 0/9", "How it works")
-  tab = open_play()
-  play(tab, [:pride])
-
-  // At an opening the arrow would go on, and at a decision a number would sing.
-  if each(false, true) { hear_decision(tab) }
-  (page, played) = (tab.texts(css("article")), times_played())
-  tab.click(opener)
-  title = tab.texts(css("dialog h2"))
-  var is_off = false
-  for stop in tab.texts(css("dialog :is(h2, button, label)")) {
-    tab.focus(if stop == "Forecasts" { stop } else { css("dialog :is(h2, button)", text: stop) })
-    for is_held in [false, true, false] {
-      if is_held { hold(tab, "m") } else { tab.press("m") }
-      is_off = not is_off
-      expect mutings().last() == is_off
-    }
-
-    for key in ["right", "1", "2", "3", "4", "5", "6", "ctrl+m"] { tab.press(key) }
-
-    expect tab.texts(css("dialog h2")) == title
-  }
-
-  tab.press("escape")
-  expect (tab.texts(css("article")), times_played()) == (page, played)
-  expect is_muted(tab) == is_off
 }

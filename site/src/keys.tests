@@ -1,6 +1,6 @@
-// Tests of the keyboard, of small screens and of aimless clicking.
-import test_tabs { css, open_tab, wait }
-import ./helpers { Ears, hear_decision, is_muted, open_play, play }
+// Tests of which key works where.
+import test_tabs { css, open_tab }
+import ./helpers { Ears, hear_decision, hold, is_muted, mutings, open_play, play, times_played }
 import ./sound/speakers { Speakers }
 
 with test_tabs, Speakers = Ears {}
@@ -53,22 +53,38 @@ test "no shortcut works while the page asks about sending the audience home" {
   expect tab.texts(css("#go-on")) == ["Listen to the house"]
 }
 
-test "on a phone or a small laptop, a long scene's outcome is in sight and nothing spills sideways" {
-  set_time_limit(120s)
-  (width, height) = each((360, 740), (1024, 640))
+test "a held M mutes the sound once" {
   tab = open_play()
-  tab.resize(width, height)
-  play(tab, [:truth, :oath])
-  hear_decision(tab)
-  wait(1s)
-  outcome = tab.bounding_box(css(".outcome"))
-  expect outcome.y > 0.0 and outcome.y + outcome.height <= tab.bounding_box(css(".book footer")).y
-  expect not outcome.overlaps(tab.bounding_box(css(".theater")))
-  expect not tab.overflows_horizontally(css("html"))
+  hold(tab, "m")
+  expect mutings() == [false, true]
 }
 
-test "the page stands up to random steps" {
-  set_time_limit(120s)
+test "wherever the focus is in the book or a leaflet, M mutes once, and no key reaches the play" {
+  set_time_limit(5m)
+  opener = each("Prompt book", "Endings 0/9", "How it works")
   tab = open_play()
-  tab.run_random_steps(60)
+  play(tab, [:pride])
+
+  // At an opening the arrow would go on, and at a decision a number would sing.
+  if each(false, true) { hear_decision(tab) }
+  (page, played) = (tab.texts(css("article")), times_played())
+  tab.click(opener)
+  title = tab.texts(css("dialog h2"))
+  var is_off = false
+  for stop in tab.texts(css("dialog :is(h2, button, label)")) {
+    tab.focus(if stop == "Forecasts" { stop } else { css("dialog :is(h2, button)", text: stop) })
+    for is_held in [false, true, false] {
+      if is_held { hold(tab, "m") } else { tab.press("m") }
+      is_off = not is_off
+      expect mutings().last() == is_off
+    }
+
+    for key in ["right", "1", "2", "3", "4", "5", "6", "ctrl+m"] { tab.press(key) }
+
+    expect tab.texts(css("dialog h2")) == title
+  }
+
+  tab.press("escape")
+  expect (tab.texts(css("article")), times_played()) == (page, played)
+  expect is_muted(tab) == is_off
 }

@@ -1,5 +1,5 @@
 #!/usr/bin/env python3
-"""Tries the built page with input that a page test can't give it."""
+"""Tries the built page with keys and clicks that a page test can't give it."""
 import os
 import sys
 import time
