@@ -26,49 +26,30 @@ test "the help gives every number that the rules go by, and no other" {
     == [seats, lesson, apt_lesson, joiners, forgetters, least_weight, late_singers, least_noted]
 }
 
-test "the help says that half of the audience forgets between nights" {
+test "the help tells each rule that a player couldn't guess" {
   tab = open_play()
   tab.click("How it works")
-  expect tab.has_text(
-    css(".help"),
+  for words in [
     "half of those who knew each refrain still know it, rounded down",
-  )
+    "each refrain that at least 25 people knew",
+    "A switch in the book turns these forecasts off.",
+    "press “Hear it” beside a character's line",
+    "or while nobody in the house knows that refrain",
+    "nobody learns, forgets or is swayed",
+    "its buttons wait until you pause",
+    "whatever was being sung is over",
+    "M also works in the prompt book and the list of endings.",
+  ] {
+    expect tab.has_text(css(".help"), words)
+  }
 }
 
-test "the help explains the prompt book, and the key that it gives works from there" {
+test "the help gives a key for the prompt book, which works from there" {
   tab = open_play()
   tab.click("How it works")
-  expect tab.has_text(css(".help"), "each refrain that at least 25 people knew")
-  expect tab.has_text(css(".help"), "A switch in the book turns these forecasts off.")
   expect tab.has_text(css("dl.shortcuts"), "Prompt book")
   tab.press("b")
   expect tab.texts(css("dialog h2")) == ["Prompt book"] and tab.is_focused(css("dialog h2"))
   tab.press("escape")
   expect tab.count(css("dialog")) == 0 and tab.is_focused("How it works")
-}
-
-test "the help says how to hear a song again, and that it sways nobody" {
-  tab = open_play()
-  tab.click("How it works")
-  expect tab.has_text(css(".help"), "press “Hear it” beside a character's line")
-  expect tab.has_text(css(".help"), "or while nobody in the house knows that refrain")
-  expect tab.has_text(css(".help"), "nobody learns, forgets or is swayed")
-}
-
-test "the help says why the finale's buttons may not answer" {
-  tab = open_play()
-  tab.click("How it works")
-  expect tab.has_text(css(".help"), "its buttons wait until you pause")
-}
-
-test "the help says what leaving the page does to a song" {
-  tab = open_play()
-  tab.click("How it works")
-  expect tab.has_text(css(".help"), "whatever was being sung is over")
-}
-
-test "the help says where M works" {
-  tab = open_play()
-  tab.click("How it works")
-  expect tab.has_text(css(".help"), "M also works in the prompt book and the list of endings.")
 }
