@@ -1,6 +1,5 @@
 // The page's frame.
 import widgets/dialog
-import widgets/shortcuts
 import ./clicks
 import ./conductor
 import ./keys
@@ -10,6 +9,7 @@ import ./sound/speakers { Speakers, WebAudio }
 import ./sound/web_audio
 import ./state
 import ./theater/theater { Theater }
+import ./views/dialogs { Dialogs }
 import ./views/finale { Finale }
 import ./views/lobby { Lobby }
 import ./views/masthead { Masthead }
@@ -58,20 +58,16 @@ task follow_along {
 }
 
 view Page() {
-  var listener = shortcuts.Listener()
-
   show = state.show
 
   <div
     class="playhouse dark"
     on.pointerdown={clicks.note(event)}
     on.pointerup={clicks.note(event)}
-    on.keydown={
-      // A key that's held down counts once.
-      if @listener.press(event, keys.commands) is some(move) and not event.repeat { keys.run(move) }
-    }
+    on.keydown={keys.press_in_play(event)}
   >
     <Masthead/>
+    <Dialogs/>
     <main>
       <Theater show={show}/>
       <section class="book" aria-label="The play">

@@ -1,4 +1,11 @@
-// The keyboard's shortcuts.
+// Which key works where.
+//
+//   In the play                        every shortcut
+//   In the help or the endings         B and M
+//   In the prompt book                 M
+//   In "Send this audience home?"      none
+//
+// A dialog keeps its keys from the play, so each exception has a listener of its own below.
 import browser
 import widgets/shortcuts { Command }
 import ./refrain { Refrain }
@@ -13,7 +20,15 @@ pub live commands: List<Command<Move>> = [Command { id: Move.go_on, label: "Go o
   + [Command { id: Move.open_book, label: "Prompt book", keys: "b" }]
   + [Command { id: Move.mute, label: "Mute", keys: "m" }]
 
-pub fn run(move: Move) {
+var listener = shortcuts.Listener()
+
+fn move_for(event: KeyEvent) -> Move? { @listener.press(event, @commands) }
+
+pub fn press_in_play(event: KeyEvent) {
+  move = move_for(event) else return
+
+  // A key that's held down counts once.
+  if event.repeat { return }
   match move {
     :go_on => state.go_on()
     :sing(moral) => state.sing(moral)
@@ -22,16 +37,33 @@ pub fn run(move: Move) {
   }
 }
 
-// Whether the browser's own event is a fresh press of the key that mutes.
-pub fn is_mute(event: KeyboardEvent) -> Bool {
-  pressed = shortcuts.keys_of(KeyEvent {
+pub fn press_in_leaflet(event: KeyEvent) {
+  // Keep this a pattern, and don't compare by `!=` or `==`. Stet's page build once took every move
+  // to be equal to `some(:open_book)`, so that any shortcut opened the book.
+  if move_for(event) is some(:open_book) { state.open_book() }
+}
+
+// This listens to the whole window, since a dialog's own handler misses keys once the focus has
+// left the dialog.
+task listen_for_mute {
+  run while state.leaflet is not none or state.is_book_open
+
+  window.on_keydown(
+    event => if move_for(as_key_event(event)) is some(:mute) and not event.repeat {
+      state.toggle_sound()
+    },
+    capture: true,
+  )
+  await sleep(forever)
+}
+
+fn as_key_event(event: KeyboardEvent) -> KeyEvent {
+  KeyEvent {
     key: event.key,
     shift: event.shift_key,
     ctrl: event.ctrl_key,
     alt: event.alt_key,
     meta: event.meta_key,
     code: event.code,
-  })
-
-  not event.repeat and @commands.any(it => it.id is :mute and it.keys == pressed)
+  }
 }

@@ -30,6 +30,13 @@ pub live has_audience =
 // This tab has been sent back to the lobby, because it was behind another.
 pub var has_caught_up = false
 
+// A leaflet is a short dialog that's only for reading.
+pub table Leaflet | label: Str | title: Str {
+  endings         | "Endings"  | "Endings"
+  help            | "Help"     | "How the audience works"
+}
+
+pub var leaflet: Leaflet? = none
 pub var is_book_open = false
 
 task note_the_save { recall(@show.night.bookmark()) }
@@ -95,7 +102,14 @@ pub fn set_forecasts(is_on: Bool) {
   @forecasts.set(is_on)
 }
 
-pub fn open_book() { @is_book_open = true }
+pub fn open_leaflet(leaflet: Leaflet) { @leaflet = leaflet }
+
+pub fn close_leaflet() { @leaflet = none }
+
+pub fn open_book() {
+  close_leaflet()
+  @is_book_open = true
+}
 
 pub fn close_book() { @is_book_open = false }
 
