@@ -62,8 +62,8 @@ view Page() {
 
   <div
     class="playhouse dark"
-    on.pointerdown={clicks.note(event)}
-    on.pointerup={clicks.note(event)}
+    on.pointerdown={clicks.track(event)}
+    on.pointerup={clicks.track(event)}
     on.keydown={keys.press_in_play(event)}
   >
     <Masthead/>

@@ -14,11 +14,12 @@ pub view Prompt(show: Show) {
         <p class="moved-on" role="alert">"Your audience has moved on in another tab."</p>
       }
       if show.beat == :decision { <p class="aside omen">{omen(show)}</p> }
+      // A click that doesn't count mustn't take the focus back from the songbook either.
       <button
         id="go-on"
         class.primary={show.beat != :decision}
-        on.mousedown={if is_second_click(event) { event.prevent_default() }}
-        on.click={if not is_second_click(event) { state.go_on() }}
+        on.mousedown={if clicks.is_second_click(event) { event.prevent_default() }}
+        on.click={if not clicks.is_second_click(event) { state.go_on() }}
       >
         {label(show)}
       </button>
@@ -27,40 +28,28 @@ pub view Prompt(show: Show) {
 }
 
 view Curtain() {
-  var runs_before = clicks.runs
-  var was_hurried = true
+  live guard = clicks.finale_guard()
 
-  // Whether this click is part of a run that began before the finale. A key's count is 0.
-  fn is_hurried(event: PointerEvent) -> Bool {
-    if event.click_count == 0 { return false }
-
-    // A screen reader may click with no pointer, and then the page hasn't noted it.
-    clicks.note(event)
-
-    // One that the browser counts as a repeat goes with the one before, however slowly it came.
-    if event.click_count == 1 { @was_hurried = clicks.runs == @runs_before }
-    @was_hurried
-  }
-
-  <button autofocus class="ghost" on.click={if not is_hurried(event) { conductor.sing_again() }}>
+  <button
+    autofocus
+    class="ghost"
+    on.click={if not @guard.is_hurried(event) { conductor.sing_again() }}
+  >
     <Icon name={icons.music}/> "Hear the finale again"
   </button>
 
-  // Nor does such a click leave the focus where Space or Enter would end the finale.
-  <div class="encore" on.mousedown={if is_hurried(event) { event.prevent_default() }}>
-    <button on.click={if not is_hurried(event) { state.ask_to_start_over() }}>
+  // A hurried click mustn't leave the focus where Space or Enter would end the finale.
+  <div class="encore" on.mousedown={if @guard.is_hurried(event) { event.prevent_default() }}>
+    <button on.click={if not @guard.is_hurried(event) { state.ask_to_start_over() }}>
       "New audience"
     </button>
-    <button class="primary" on.click={if not is_hurried(event) { state.play_to_same_audience() }}>
+    <button
+      class="primary"
+      on.click={if not @guard.is_hurried(event) { state.play_to_same_audience() }}
+    >
       "Same audience, next night"
     </button>
   </div>
-}
-
-// The second click of a double click doesn't go on, or take the focus back from the songbook. In a
-// longer run every other click counts, so that someone who's hurrying never has to stop and wait.
-fn is_second_click(event: PointerEvent) -> Bool {
-  event.click_count > 0 and event.click_count % 2 == 0
 }
 
 fn omen(show: Show) -> Text {
