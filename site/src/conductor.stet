@@ -9,6 +9,7 @@ import ./sound/mix
 import ./sound/speakers { Speakers }
 import ./sound/web_audio
 import ./state
+import ./stored
 
 const round_time = Duration.from_ms(music.eighths_in_round * music.ms_in_eighth)
 
@@ -126,7 +127,7 @@ fn stop_all() {
 }
 
 task follow_mute {
-  restart on state.is_muted
+  restart on stored.is_muted
 
-  Speakers.set_muted(state.is_muted)
+  Speakers.set_muted(stored.is_muted)
 }

@@ -10,6 +10,7 @@ import browser
 import widgets/shortcuts { Command }
 import ./refrain { Refrain }
 import ./state
+import ./stored
 
 pub type Move = go_on | sing(Refrain) | open_book | mute
 
@@ -33,7 +34,7 @@ pub fn press_in_play(event: KeyEvent) {
     :go_on => state.go_on()
     :sing(moral) => state.sing(moral)
     :open_book => state.open_book()
-    :mute => state.toggle_sound()
+    :mute => stored.toggle_sound()
   }
 }
 
@@ -50,7 +51,7 @@ task listen_for_mute {
 
   window.on_keydown(
     event => if move_for(as_key_event(event)) is some(:mute) and not event.repeat {
-      state.toggle_sound()
+      stored.toggle_sound()
     },
     capture: true,
   )

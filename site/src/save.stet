@@ -1,4 +1,4 @@
-// What the browser keeps, which all of its tabs share.
+// The save, which all of a browser's tabs share, and the rule for a tab that's behind.
 import json { Json }
 import ./performance { Bookmark, Performance, night_at }
 import ./refrain { Refrain }
@@ -11,9 +11,10 @@ pub type Saved {
   lessons: List<Refrain> = [],
   is_new_night: Bool = false,
   pub readonly endings: List<Ending> = [],
-  // These two are only read, for a browser whose choices don't yet have keys of their own.
-  pub readonly is_muted: Bool = false,
-  pub readonly shows_forecasts: Bool = true,
+  // The preferences as an older page saved them. They're only read, and only until they're set
+  // under keys of their own.
+  pub readonly legacy_is_muted: Bool = false,
+  pub readonly legacy_shows_forecasts: Bool = true,
 }
   // No ending is ever lost.
   claim every method {
@@ -21,12 +22,15 @@ pub type Saved {
   }
   // Only a move or sending the audience home changes the place.
   claim every method except [carry_on, send_home] { @bookmark() == old @bookmark() }
-  // No choice is written here, where another tab could take it for a move.
+  // No preference is written here, where another tab could take it for a move.
   claim every method {
-    @is_muted == old @is_muted and @shows_forecasts == old @shows_forecasts
+    @legacy_is_muted == old @legacy_is_muted
+      and @legacy_shows_forecasts == old @legacy_shows_forecasts
   }
 
-pub Saved is Json
+pub Saved is Json {
+  legacy_is_muted as "is_muted", legacy_shows_forecasts as "shows_forecasts"
+}
 
 // Another tab has saved a different place in the play.
 pub data Behind {}

@@ -1,4 +1,4 @@
-// Tests of keeping the player's two choices, muting and the forecast switch, beside the save.
+// Tests of keeping the player's two preferences, muting and the forecast switch, beside the save.
 import random
 import test_tabs { BrowserTab, css, open_tab }
 import ./helpers {
@@ -9,28 +9,28 @@ import ./sound/speakers { Speakers }
 
 with test_tabs, Speakers = Ears {}
 
-type Choice = muted | forecasts_off
+type Preference = muted | forecasts_off
 
-fn flip(tab: BrowserTab, choice: Choice) {
-  if choice == :muted { tab.press("m") } else { flip_forecasts(tab) }
+fn flip(tab: BrowserTab, preference: Preference) {
+  if preference == :muted { tab.press("m") } else { flip_forecasts(tab) }
 }
 
-fn has(tab: BrowserTab, choice: Choice) -> Bool {
-  if choice == :muted { return is_muted(tab) }
+fn has(tab: BrowserTab, preference: Preference) -> Bool {
+  if preference == :muted { return is_muted(tab) }
   tab.press("b")
   is_on = tab.is_checked("Forecasts")
   tab.press("escape")
   not is_on
 }
 
-fn choices(tab: BrowserTab) -> List<Choice> { Choice.all.filter(it => has(tab, it)) }
+fn preferences(tab: BrowserTab) -> List<Preference> { Preference.all.filter(it => has(tab, it)) }
 
 fn says_it_cannot_save(tab: BrowserTab) -> Bool {
   tab.count(css("[role=alert]"), showing: "couldn't be saved") > 0
 }
 
-test "a choice in another tab doesn't stop a night from being saved, and isn't undone by it" {
-  choice = each(Choice.all)
+test "a preference in another tab doesn't stop a night from being saved, and isn't undone by it" {
+  preference = each(Preference.all)
   first = open_play()
   play(first, night_b[..1])
   second = open_tab("/")
@@ -38,14 +38,14 @@ test "a choice in another tab doesn't stop a night from being saved, and isn't u
   play(first, night_b[1..3])
   expect says_it_cannot_save(first)
   first.set_storage_full(false)
-  flip(second, choice)
+  flip(second, preference)
   play(first, night_b[3..])
   first.reload()
   expect first.is_visible("Endings 1/9") and first.is_visible("Back to the finale")
-  expect choices(first) == [choice]
+  expect preferences(first) == [preference]
 }
 
-test "however two tabs choose and storage fills, a night keeps all it earned and the latest choices" {
+test "however two tabs set preferences and storage fills, the night and the latest of each are kept" {
   set_time_limit(5m)
   var dice = random.new(each(0..8))
   first = open_play()
@@ -54,13 +54,13 @@ test "however two tabs choose and storage fills, a night keeps all it earned and
   var is_full = false
   for i, moral in night_b {
     for _ in 0..=dice.below(3) {
-      choice = Choice.all[dice.below(2)]
+      preference = Preference.all[dice.below(2)]
 
-      // A choice that the second tab can't save isn't one that the first could know of.
+      // A preference that the second tab can't save isn't one that the first could know of.
       tab = if is_full or dice.below(2) == 0 { first } else { second }
-      latest[Int(choice)] = not has(tab, choice)
-      flip(tab, choice)
-      expect has(first, choice) == latest[Int(choice)]
+      latest[Int(preference)] = not has(tab, preference)
+      flip(tab, preference)
+      expect has(first, preference) == latest[Int(preference)]
     }
 
     is_full = i < night_b.size - 1 and dice.below(3) > 0
@@ -77,12 +77,12 @@ test "however two tabs choose and storage fills, a night keeps all it earned and
     tab.reload()
     expect tab.is_visible("Endings 1/9") and tab.is_visible("Back to the finale")
     expect knowers(tab) == [90, 5, 40, 25, 10, 35] and read_book(tab, ".leaf") == book
-    expect choices(tab) == Choice.all.filter(it => latest[Int(it)])
+    expect preferences(tab) == Preference.all.filter(it => latest[Int(it)])
   }
 }
 
-test "once there's room, a choice saves the tab's morals and its other choice too" {
-  (earlier, later) = each((Choice.muted, Choice.forecasts_off), (:forecasts_off, :muted))
+test "once there's room, a preference saves the tab's morals and its other preference too" {
+  (earlier, later) = each((Preference.muted, Preference.forecasts_off), (:forecasts_off, :muted))
   tab = open_play()
   tab.set_storage_full(true)
   play(tab, night_b[..2])
@@ -90,19 +90,19 @@ test "once there's room, a choice saves the tab's morals and its other choice to
   tab.set_storage_full(false)
   flip(tab, later)
   tab.reload()
-  expect tab.is_visible("Carry on with scene 3") and choices(tab) == Choice.all
+  expect tab.is_visible("Carry on with scene 3") and preferences(tab) == Preference.all
 }
 
-test "the choices in an old save are kept until they're changed, one at a time" {
-  choice = each(Choice.all)
+test "the preferences in an old save are kept until they're changed, one at a time" {
+  preference = each(Preference.all)
   tab = open_saved([:pride], more: [`"is_muted":true`, `"shows_forecasts":false`])
   tab.click("Carry on with scene 2")
   play(tab, [:pride])
   tab.reload()
-  expect choices(tab) == Choice.all
-  flip(tab, choice)
+  expect preferences(tab) == Preference.all
+  flip(tab, preference)
   tab.reload()
-  expect choices(tab) == Choice.all.filter(it => it != choice)
+  expect preferences(tab) == Preference.all.filter(it => it != preference)
 }
 
 test "if what's stored for muting can't be read, the sound is on, and nothing else is spoiled" {
@@ -120,11 +120,11 @@ test "if what's stored for muting can't be read, the sound is on, and nothing el
 
 test "muting, the forecast switch and the book all outlast sending the audience home" {
   tab = open_play()
-  for choice in Choice.all { flip(tab, choice) }
+  for preference in Preference.all { flip(tab, preference) }
 
   play(tab, [:pride])
   send_home(tab)
   tab.reload()
-  expect choices(tab) == Choice.all and read_book(tab, "h3") == ["The Feast"]
+  expect preferences(tab) == Preference.all and read_book(tab, "h3") == ["The Feast"]
   expect not tab.is_visible("Your audience has kept its seats, and still knows its songs.")
 }

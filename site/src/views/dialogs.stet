@@ -2,6 +2,7 @@
 import widgets/dialog
 import ../keys
 import ../state { Leaflet }
+import ../stored
 import ./endings { Endings }
 import ./help { Help }
 import ./prompt_book { PromptBook }
@@ -21,7 +22,7 @@ view LeafletDialog(leaflet: Leaflet) {
     // If the focus started on the button, it would scroll a long leaflet to its end.
     <h2 autofocus tabindex="-1">{leaflet.title}</h2>
     match leaflet {
-      :endings => <Endings seen={state.endings_seen}/>
+      :endings => <Endings seen={stored.endings_seen}/>
       :help => <Help/>
     }
     <footer><button on.click={state.close_leaflet()}>"Back to the play"</button></footer>

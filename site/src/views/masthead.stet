@@ -2,9 +2,10 @@
 import icons { Icon }
 import ../script/ending { Ending }
 import ../state
+import ../stored
 
 pub view Masthead() {
-  live seen_count = Ending.all.count(ending => state.endings_seen.has(ending))
+  live seen_count = Ending.all.count(ending => stored.endings_seen.has(ending))
 
   <header id="top">
     <h1>"The Audience Knows the Words"</h1>
@@ -26,10 +27,10 @@ pub view Masthead() {
     <button
       class="ghost icon"
       aria-label="Mute"
-      aria-pressed={state.is_muted}
-      on.click={state.toggle_sound()}
+      aria-pressed={stored.is_muted}
+      on.click={stored.toggle_sound()}
     >
-      <Icon name={if state.is_muted { icons.volume_x } else { icons.volume_2 }}/>
+      <Icon name={if stored.is_muted { icons.volume_x } else { icons.volume_2 }}/>
     </button>
   </header>
 }

@@ -7,12 +7,13 @@ import ../refrain { Refrain, words_of }
 import ../script/plot { Episode, label_of }
 import ../script/versions { Version }
 import ../state
+import ../stored
 
 pub view PromptBook(on.close) {
   // This is settled as the book opens, so that another tab's note can't turn the page.
-  var marked = pages.opening_page(state.notes_taken, state.show)
-  live seen_count = Episode.all.count(episode => pages.has_seen(state.notes_taken, episode))
-  live has_lines = state.notes_taken.has_lines()
+  var marked = pages.opening_page(stored.notes_taken, state.show)
+  live seen_count = Episode.all.count(episode => pages.has_seen(stored.notes_taken, episode))
+  live has_lines = stored.notes_taken.has_lines()
 
   task turn_to_mark {
     await next_draw()
@@ -34,7 +35,7 @@ pub view PromptBook(on.close) {
         <p class="count">"{@seen_count.with_noun("scene", "scenes")} of {Episode.all.size} seen"</p>
       </hgroup>
       for episode in Episode.all {
-        page = pages.page_for(state.notes_taken, state.endings_seen, episode)
+        page = pages.page_for(stored.notes_taken, stored.endings_seen, episode)
         <section class="leaf" class.unseen={page is none}>
           if @marked == episode { <span id="ribbon">"Coming next"</span> }
           <p class="rubric">"Scene {episode.number}"</p>
@@ -55,8 +56,8 @@ pub view PromptBook(on.close) {
         <input
           type="checkbox"
           role="switch"
-          checked={state.shows_forecasts}
-          on.change={state.set_forecasts(checked)}
+          checked={stored.shows_forecasts}
+          on.change={stored.set_forecasts(checked)}
         />
         "Forecasts"
       </label>

@@ -5,7 +5,7 @@ import ../refrain { Refrain, words_of }
 import ../scene { Fit }
 import ../script/plot
 import ../show { Show }
-import ../state
+import ../stored
 
 pub view Songbook(show: Show, on.choose: Refrain) {
   is_open = show.beat == :decision
@@ -30,8 +30,8 @@ pub view Songbook(show: Show, on.choose: Refrain) {
           voices={show.night.audience.voices(refrain)}
           is_apt={is_open and show.act().choice().moral == refrain}
           forecast={
-            if state.shows_forecasts {
-              forecast_for(state.notes_taken, show, refrain)
+            if stored.shows_forecasts {
+              forecast_for(stored.notes_taken, show, refrain)
             } else {
               none
             }
