@@ -43,14 +43,14 @@ h1 {
 
 main {
   display: grid;
-  grid-template: "theater book" minmax(0, 1fr) "songbook book" auto / minmax(0, 1fr) clamp(20rem, 33%, 32rem);
+  grid-template: "theater play-text" minmax(0, 1fr) "songbook play-text" auto / minmax(0, 1fr) clamp(20rem, 33%, 32rem);
   gap: 0.6rem 1rem;
 }
 
-/* The book, which has the text of the play. */
+/* The play's text, and the buttons under it. */
 
-.book {
-  grid-area: book;
+.play-text {
+  grid-area: play-text;
   display: grid;
   grid-template-rows: minmax(0, 1fr) auto;
   border: 1px solid var(--edge);
@@ -58,7 +58,7 @@ main {
   background: var(--panel);
 }
 
-.book article {
+.play-text article {
   display: flex;
   flex-direction: column;
   gap: 0.7rem;
@@ -68,14 +68,14 @@ main {
   scrollbar-color: var(--edge) transparent;
 }
 
-.book article > * { animation: appear 0.6s backwards }
-.book :is(p, h2, h3) { margin: 0 }
-.book h2 { font-size: 2rem; font-weight: 400; line-height: 1.15 }
-.book footer { display: grid; gap: 0.5rem; padding: 0.75rem 1.25rem 1rem; border-top: 1px solid var(--edge) }
-.book footer button { min-height: 2.75rem; font-size: 1.05rem }
+.play-text article > * { animation: appear 0.6s backwards }
+.play-text :is(p, h2, h3) { margin: 0 }
+.play-text h2 { font-size: 2rem; font-weight: 400; line-height: 1.15 }
+.play-text footer { display: grid; gap: 0.5rem; padding: 0.75rem 1.25rem 1rem; border-top: 1px solid var(--edge) }
+.play-text footer button { min-height: 2.75rem; font-size: 1.05rem }
 footer button:not(.primary, .ghost) { border: 1px solid var(--clay); background: none; color: var(--cream) }
 
-.book .eyebrow {
+.play-text .eyebrow {
   color: var(--clay);
   font-size: 0.75rem;
   font-weight: 400;
@@ -111,7 +111,7 @@ footer button:not(.primary, .ghost) { border: 1px solid var(--clay); background:
 .chronicle .caused { color: var(--cream) }
 .chronicle .aside { font-size: 0.85rem }
 .encore { display: flex; flex-wrap: wrap; gap: 0.5rem }
-.book .encore button { flex: auto; font-size: 0.95rem }
+.play-text .encore button { flex: auto; font-size: 0.95rem }
 
 /* The songbook. */
 
@@ -167,15 +167,15 @@ dl.shortcuts { display: grid; grid-template-columns: repeat(auto-fit, minmax(9re
 @keyframes beckon { to { background: color-mix(in srgb, var(--refrain) 30%, var(--glaze)) } }
 @keyframes grow { from { transform: scaleX(0) } }
 
-/* In a narrow or short window there's one column, and the page scrolls in place of the book. */
+/* In a narrow or short window there's one column, and the page scrolls in place of the text. */
 @media (max-width: 56rem), (max-height: 34rem) {
   .playhouse { height: auto; max-height: none; padding: 0 0.5rem 1rem }
   h1 { font-size: 0.8rem; letter-spacing: 0.08em }
   main { display: flex; flex-direction: column }
   .playhouse > header { position: relative; z-index: 3 }
-  .book article { padding: 1rem }
-  .book footer { position: sticky; bottom: 0; background: var(--panel) }
-  .book footer:has(.encore) { position: static }
+  .play-text article { padding: 1rem }
+  .play-text footer { position: sticky; bottom: 0; background: var(--panel) }
+  .play-text footer:has(.encore) { position: static }
   #last-line { scroll-margin: min(75dvh, 100dvh - 8rem) 0 8rem }
   .songbook { scroll-margin-top: 40dvh }
   .songbook .refrain { scroll-margin-top: 50dvh }

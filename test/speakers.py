@@ -107,15 +107,15 @@ def the_book_sings_in_the_audiences_voices(tab):
     played = session.go_on(ROUND)
     session.go_on(4)
     session.press("b", 1)
-    recalled = session.click("Hear it", 2 * ROUND)
+    heard_again = session.click("Hear it", 2 * ROUND)
     tape = session.finish()
 
     tape.find_lag(played, "pride")
     [in_play] = expect_songs(tape, played, ROUND, ["pride"])
-    [in_book] = expect_songs(tape, recalled, ROUND, ["pride"])
-    expect_songs(tape, recalled, ROUND, ["pride"], skip=ROUND - 1)
+    [in_book] = expect_songs(tape, heard_again, ROUND, ["pride"])
+    expect_songs(tape, heard_again, ROUND, ["pride"], skip=ROUND - 1)
     assert in_book.samples is in_play.samples, "the book should have the audience's voices"
-    assert tape.peak(recalled + 2 * ROUND - 2, 2) < SILENT, "it should be sung once"
+    assert tape.peak(heard_again + 2 * ROUND - 2, 2) < SILENT, "it should be sung once"
     assert tape.peak(0, session.now) < 1, "the sound clips"
 
 

@@ -13,8 +13,8 @@ import ./views/dialogs { Dialogs }
 import ./views/finale { Finale }
 import ./views/lobby { Lobby }
 import ./views/masthead { Masthead }
-import ./views/prompt { Prompt }
-import ./views/scene_page { ScenePage }
+import ./views/play_buttons { PlayButtons }
+import ./views/scene_text { SceneText }
 import ./views/songbook { Songbook }
 
 with Speakers = WebAudio {}
@@ -53,8 +53,8 @@ task follow_along {
   restart on state.show.beat, conductor.repeats
 
   await next_draw()
-  is_new_page = state.show.beat is :lobby | :opening | :finale
-  Window.scroll_into_view(if is_new_page { "top" } else { "last-line" })
+  is_new_text = state.show.beat is :lobby | :opening | :finale
+  Window.scroll_into_view(if is_new_text { "top" } else { "last-line" })
 }
 
 view Page() {
@@ -70,16 +70,16 @@ view Page() {
     <Dialogs/>
     <main>
       <Theater show={show}/>
-      <section class="book" aria-label="The play">
+      <section class="play-text" aria-label="The play">
         <article aria-live="polite" tabindex="0" key="{show.scene_number()} {show.beat == :finale}">
           match show.beat {
             :lobby => <Lobby night={show.night}/>
             :finale => <Finale night={show.night}/>
-            else => <ScenePage show={show}/>
+            else => <SceneText show={show}/>
           }
           <div id="last-line"></div>
         </article>
-        <Prompt show={show}/>
+        <PlayButtons show={show}/>
       </section>
       <Songbook show={show} on.choose={state.sing(value)}/>
     </main>

@@ -149,7 +149,7 @@ test "no run that began before the finale presses any of its buttons, and the ne
 
   // The run wanders over every button and off them, by mouse or by finger, at an uneven pace.
   (played, save) = (times_played(), tab.stored(:local, "playhouse"))
-  buttons = tab.texts(css(".book footer button"))
+  buttons = tab.texts(css(".play-text footer button"))
   for _ in 0..5 + seed * 10 {
     wait(Duration.from_ms(dice.below(650)))
     target = buttons.get(dice.below(buttons.size + 1)) else css("h2")

@@ -30,7 +30,8 @@ test "on a phone or a small laptop, a long scene's outcome is in sight and nothi
   hear_decision(tab)
   wait(1s)
   outcome = tab.bounding_box(css(".outcome"))
-  expect outcome.y > 0.0 and outcome.y + outcome.height <= tab.bounding_box(css(".book footer")).y
+  expect outcome.y > 0.0
+    and outcome.y + outcome.height <= tab.bounding_box(css(".play-text footer")).y
   expect not outcome.overlaps(tab.bounding_box(css(".theater")))
   expect not tab.overflows_horizontally(css("html"))
 }
@@ -75,11 +76,11 @@ fn expect_in_sight(tab: BrowserTab, height: Int, target: Str, clear_of: [Str]) {
 
 fn expect_words(tab: BrowserTab, height: Int, count: Int) {
   expect tab.count(css(".singing .lyric")) == count
-  expect_in_sight(tab, height, ".singing .lyric", [".book footer"])
+  expect_in_sight(tab, height, ".singing .lyric", [".play-text footer"])
   expect not tab.overflows_horizontally(css("html"))
 }
 
-test "in any window, all that's being sung is in sight, and so is the book's newest line" {
+test "in any window, all that's being sung is in sight, and so is the play's newest line" {
   set_time_limit(5m)
   (width, height) = each(windows)
 
@@ -93,7 +94,7 @@ test "in any window, all that's being sung is in sight, and so is the book's new
     tab.click(button)
     wait(1s)
     expect_words(tab, height, songs)
-    expect_in_sight(tab, height, newest, [".theater", ".book footer"])
+    expect_in_sight(tab, height, newest, [".theater", ".play-text footer"])
     expect_in_sight(tab, height, "#go-on", [".theater"])
   }
 
@@ -164,7 +165,7 @@ test "in any window, each forecast can be read while the words being sung are in
     wait(500ms)
     forecast = ".refrain:focus .forecast"
     expect tab.count(css(forecast)) == 1
-    expect_in_sight(tab, height, forecast, [".theater", ".book footer"])
+    expect_in_sight(tab, height, forecast, [".theater", ".play-text footer"])
     expect not tab.overflows_horizontally(css(forecast))
     words = tab.bounding_box(css(".singing .lyric"))
     expect is_on_screen(words, height) and words.height >= 12.0

@@ -28,7 +28,7 @@ pub table Pitch | key: Int {
 pub type Vowel = cat | law | cup | sit | see | bed | day | sky | now | go | moon | bird
 
 // A syllable that ends a word ends with a space.
-pub data Note { syllable: Text, vowel: Vowel, pitch: Pitch, start: Int, eighths: Int }
+pub data SungNote { syllable: Text, vowel: Vowel, pitch: Pitch, start: Int, eighths: Int }
 
 pub data Chord { root: Int, is_major: Bool }
 
@@ -55,13 +55,13 @@ pub fn set_line(
   pitches: [Pitch],
   lengths: [Int],
   start: Int = 0,
-) -> List<Note> {
+) -> List<SungNote> {
   syllables = "{words.replace(" ", " -")} ".split('-').list()
   if [vowels.size, pitches.size, lengths.size].any(size => size != syllables.size) {
     panic("each syllable needs a vowel, a pitch and a length")
   }
 
-  List.filled_by(syllables.size, i => Note {
+  List.filled_by(syllables.size, i => SungNote {
     syllable: syllables[i],
     vowel: vowels[i],
     pitch: pitches[i],

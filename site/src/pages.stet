@@ -7,7 +7,7 @@ import ./script/plot { Episode }
 import ./script/versions { Version }
 import ./show { Show }
 
-pub data Page {
+pub data BookPage {
   title: Text,
   follows: Deed?,
   decider: Person,
@@ -37,14 +37,14 @@ pub fn opening_page(notes: Notes, show: Show) -> Episode? {
 }
 
 // This is none for a scene that hasn't been seen.
-pub fn page_for(notes: Notes, endings: [Ending], episode: Episode) -> Page? {
+pub fn page_for(notes: Notes, endings: [Ending], episode: Episode) -> BookPage? {
   claim (result is none)
     == every version: Version { not notes.has(Note { episode, topic: :leaning, version }) }
   claim if result is some(page) { is_earned(page, notes, endings, episode) }
 
   if not has_seen(notes, episode) { return none }
   scene = episode.scene([])
-  Page {
+  BookPage {
     title: scene.title,
     follows: episode.follows,
     decider: scene.decider,
@@ -56,7 +56,7 @@ pub fn page_for(notes: Notes, endings: [Ending], episode: Episode) -> Page? {
   }
 }
 
-spec fn is_earned(page: Page, notes: Notes, endings: [Ending], episode: Episode) -> Bool {
+spec fn is_earned(page: BookPage, notes: Notes, endings: [Ending], episode: Episode) -> Bool {
   page.ways.all(way => if way.ending is some(ending) { endings.has(ending) } else { true })
     and page.leanings.all(it => notes.has(Note { episode, topic: :leaning, version: it.version }))
     and every it in page.remarks {

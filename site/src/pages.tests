@@ -1,7 +1,7 @@
 import ./helpers { night_b }
 
 // The page after each list of morals has been sung to a new audience.
-fn page_after(audiences: [List<Refrain>], episode: Episode, endings: [Ending] = []) -> Page {
+fn page_after(audiences: [List<Refrain>], episode: Episode, endings: [Ending] = []) -> BookPage {
   var notes = Notes()
   for lessons in audiences { notes.recall(lessons) }
 

@@ -1,7 +1,7 @@
 // The six refrains. Their words and melodies are constants, and the rest of the program only ever
 // passes a refrain's name around, so nothing can sing one differently.
 import json { Json }
-import ./music { Note, set_line }
+import ./music { SungNote, set_line }
 
 // `home` is where in the house a refrain first catches on, from 0 on the left to 1000.
 pub table Refrain | title: Str       | color: Literal | home: Int {
@@ -15,7 +15,7 @@ pub table Refrain | title: Str       | color: Literal | home: Int {
 
 pub Refrain is Json
 
-pub data Couplet { first: List<Note>, second: List<Note> }
+pub data Couplet { first: List<SungNote>, second: List<SungNote> }
 
 pub fn Refrain.couplet(self) -> Couplet {
   match self {
@@ -28,11 +28,11 @@ pub fn Refrain.couplet(self) -> Couplet {
   }
 }
 
-pub fn Refrain.notes(self) -> List<Note> { @couplet().first + @couplet().second }
+pub fn Refrain.melody(self) -> List<SungNote> { @couplet().first + @couplet().second }
 
-pub fn Refrain.words(self) -> Text { words_of(@notes()) }
+pub fn Refrain.words(self) -> Text { words_of(@melody()) }
 
-pub fn words_of(notes: [Note]) -> Text { notes.map(note => note.syllable).join("").trim() }
+pub fn words_of(notes: [SungNote]) -> Text { notes.map(note => note.syllable).join("").trim() }
 
 const halfway = music.eighths_in_round / 2
 

@@ -4,7 +4,7 @@ expect Refrain.patience.words() == "Wait for morning. Let it be. Morning calms t
 
 test "a refrain fills one round, with no gaps" {
   var next_start = 0
-  for note in each(Refrain.all).notes() {
+  for note in each(Refrain.all).melody() {
     expect note.start == next_start
     next_start += note.eighths
   }
@@ -13,7 +13,7 @@ test "a refrain fills one round, with no gaps" {
 }
 
 test "on each strong beat, every refrain sings a note of the same chord" {
-  notes = each(Refrain.all).notes()
+  notes = each(Refrain.all).melody()
   for beat in 0..music.eighths_in_round by 4 {
     note = notes.last_where(it => it.start <= beat) else panic("a refrain starts on the first beat")
     chord = music.ground[beat / music.eighths_in_bar]
@@ -23,5 +23,5 @@ test "on each strong beat, every refrain sings a note of the same chord" {
 
 test "no two refrains share their words or their melody" {
   expect Set.of(Refrain.all.map(it => it.words())).size == 6
-  expect Set.of(Refrain.all.map(it => it.notes().map(note => note.pitch.key))).size == 6
+  expect Set.of(Refrain.all.map(it => it.melody().map(note => note.pitch.key))).size == 6
 }

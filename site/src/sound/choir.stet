@@ -1,7 +1,7 @@
 // Synthesizes people singing a refrain. Each section of the choir is a few buzzing voices that
 // share one mouth.
 import math { tau }
-import ../music { Note }
+import ../music { SungNote }
 import ../refrain { Refrain }
 import ./mouth { Mouth, mouth_for }
 import ./signal { Buzz, Noise, Resonator, sample_rate, samples_in }
@@ -27,12 +27,12 @@ const release_seconds = 0.3
 pub fn sing(refrain: Refrain, choir: Choir) -> List<F32> {
   length = music.seconds(music.eighths_in_round) + release_seconds
   var samples = List.filled(samples_in(length), 0.0)
-  for section in choir.sections { add_section(edit samples, refrain.notes(), section) }
+  for section in choir.sections { add_section(edit samples, refrain.melody(), section) }
 
   signal.normalized(samples, 0.9)
 }
 
-fn add_section(edit samples: [F64], notes: [Note], section: Section) {
+fn add_section(edit samples: [F64], notes: [SungNote], section: Section) {
   var throat = Throat { section, pitch: signal.frequency(notes[0].pitch.key + section.shift) }
   for start in 0..samples.size by block_size {
     now = F64(start) / sample_rate
@@ -55,7 +55,7 @@ data Throat {
 }
 
 // Moves the mouth and the pitch toward what the tune asks for at this moment.
-fn Throat.follow(edit self, notes: [Note], now: F64) {
+fn Throat.follow(edit self, notes: [SungNote], now: F64) {
   if note_at(notes, now) is some(note) {
     @mouth.move_toward(mouth_for(note, now - music.seconds(note.start)), 0.1)
     @pitch += (signal.frequency(note.pitch.key + @section.shift) - @pitch) * 0.1
@@ -76,7 +76,7 @@ fn Throat.follow(edit self, notes: [Note], now: F64) {
   @teeth.tune(@mouth.hiss_pitch, 1400.0)
 }
 
-fn note_at(notes: [Note], now: F64) -> read Note? {
+fn note_at(notes: [SungNote], now: F64) -> read SungNote? {
   notes.first_where(it => music.seconds(it.start) <= now < music.seconds(it.start + it.eighths))
 }
 

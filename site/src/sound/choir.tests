@@ -20,7 +20,7 @@ fn strength(samples: [F32], key: Int) -> F64 {
 test "the chorus and the audience both sing every note of the written melody" {
   refrain = each(Refrain.all)
   samples = sing(refrain, each(Choir.all))
-  for note in refrain.notes() {
+  for note in refrain.melody() {
     from = music.seconds(note.start) + 0.1
     to = music.seconds(note.start + min(note.eighths, 2))
     heard = samples[samples_in(from)..samples_in(to)]
@@ -44,7 +44,7 @@ fn energy(samples: [F32], low: Int, high: Int) -> F64 {
 test "a held syllable sounds bright just when its vowel is made at the front of the mouth" {
   refrain = each(Refrain.all)
   samples = sing(refrain, each(Choir.all))
-  for note in refrain.notes().filter(it => it.eighths >= 2) {
+  for note in refrain.melody().filter(it => it.eighths >= 2) {
     from = music.seconds(note.start) + 0.15
     heard = samples[samples_in(from)..samples_in(from + 0.18)]
     is_bright = energy(heard, 1900, 2700) > energy(heard, 800, 1400)

@@ -60,7 +60,7 @@ pub fn sounds_for(show: Show) -> List<Sound> {
 }
 
 // A song from the book is always this loud, however many people know it.
-const remembered_voices = 50
+const book_voices = 50
 
 pub fn sounds_from_book(refrain: Refrain) -> List<Sound> {
   // It's the lyre and that one refrain, sung once and at once, in the audience's voices.
@@ -68,7 +68,7 @@ pub fn sounds_from_book(refrain: Refrain) -> List<Sound> {
   claim result[1].clip == :song(refrain, :crowd) and result[1].at == 0.0
   claim every sound in result { 0.15 <= sound.volume <= 1.0 }
 
-  [lyre(0.0), voice(Part { refrain, singers: :audience(remembered_voices) }, 0.0)]
+  [lyre(0.0), voice(Part { refrain, singers: :audience(book_voices) }, 0.0)]
 }
 
 // Whether these people have been taught each song that they're to sing, and someone still knows it.

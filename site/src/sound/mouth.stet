@@ -1,5 +1,5 @@
 // The shapes that a mouth makes to sing a syllable.
-import ../music { Note, Vowel }
+import ../music { SungNote, Vowel }
 
 // `low` and `high` are the mouth's two main resonances in hertz, by which we tell vowels apart.
 // `voice` and `hiss` are how loud the vocal cords and the breath are.
@@ -8,7 +8,7 @@ pub data Mouth { low: F64, high: F64, voice: F64 = 1.0, hiss: F64 = 0.0, hiss_pi
 pub const consonant_seconds = 0.06
 
 // The shape that's wanted this many seconds into a note.
-pub fn mouth_for(note: Note, seconds: F64) -> Mouth {
+pub fn mouth_for(note: SungNote, seconds: F64) -> Mouth {
   length = music.seconds(note.eighths)
   if seconds < consonant_seconds and opening(note.syllable) is some(shape) { return shape }
   if seconds > length - consonant_seconds and closing(note.syllable) is some(shape) { return shape }

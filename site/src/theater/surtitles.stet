@@ -1,5 +1,5 @@
 // The words that are being sung, with each syllable lit as its note comes.
-import ../music { Note }
+import ../music { SungNote }
 import ../score { Part }
 
 pub view Surtitles(parts: List<Part>, is_singing: Bool) {
@@ -13,15 +13,15 @@ pub view Surtitles(parts: List<Part>, is_singing: Bool) {
           }
         </small>
         <span class="lyric">
-          <span><Line notes={part.refrain.couplet().first}/></span>
-          <span class="second"><Line notes={part.refrain.couplet().second}/></span>
+          <span><Syllables notes={part.refrain.couplet().first}/></span>
+          <span class="second"><Syllables notes={part.refrain.couplet().second}/></span>
         </span>
       </p>
     }
   </figcaption>
 }
 
-view Line(notes: List<Note>) {
+view Syllables(notes: List<SungNote>) {
   for note in notes key note.start {
     <span class="syllable" style.animation-delay="{note.start * music.ms_in_eighth}ms">
       {note.syllable}

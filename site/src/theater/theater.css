@@ -4,7 +4,7 @@ stop { transition: stop-color 1.5s }
 .backdrop { fill: var(--glaze); animation: appear 1s }
 .meander { fill: none; stroke: var(--clay); stroke-width: 1.8; opacity: 0.6 }
 
-/* In one column, the stage stays in sight while the book scrolls under it. The margin crops the
+/* In one column, the stage stays in sight while the text scrolls under it. The margin crops the
    empty top of the picture, since the words go under it here. */
 @media (max-width: 56rem), (max-height: 34rem) {
   .theater { position: sticky; top: 0; z-index: 1; background: var(--glaze); container-type: inline-size }

@@ -2,7 +2,7 @@
 import icons { Icon }
 import widgets/dialog
 import ../conductor { Line }
-import ../pages { Page, Remark }
+import ../pages { BookPage, Remark }
 import ../refrain { Refrain, words_of }
 import ../script/plot { Episode, label_of }
 import ../script/versions { Version }
@@ -66,7 +66,7 @@ pub view PromptBook(on.close) {
   </dialog.Dialog>
 }
 
-view Leaf(episode: Episode, page: Page, is_marked: Bool) {
+view Leaf(episode: Episode, page: BookPage, is_marked: Bool) {
   <h3 autofocus={is_marked} tabindex="-1">{page.title}</h3>
   if page.follows is some(deed) { <p class="follows">"Follows “{label_of(deed)}”"</p> }
   <ul class="ways" aria-label="Its two deeds">

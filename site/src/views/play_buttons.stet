@@ -1,14 +1,14 @@
-// The buttons under the book, which move the play along.
+// The buttons under the play's text, which move the play along.
 import icons { Icon }
 import ../clicks
 import ../conductor
 import ../show { Show }
 import ../state
 
-pub view Prompt(show: Show) {
+pub view PlayButtons(show: Show) {
   <footer>
     if show.beat == :finale {
-      <Curtain/>
+      <FinaleButtons/>
     } else {
       if show.beat == :lobby and state.has_caught_up {
         <p class="moved-on" role="alert">"Your audience has moved on in another tab."</p>
@@ -27,7 +27,7 @@ pub view Prompt(show: Show) {
   </footer>
 }
 
-view Curtain() {
+view FinaleButtons() {
   live guard = clicks.finale_guard()
 
   <button

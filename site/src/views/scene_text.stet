@@ -6,7 +6,7 @@ import ../script/plot
 import ../show { Show }
 import ./scales { Scales }
 
-pub view ScenePage(show: Show) {
+pub view SceneText(show: Show) {
   act = show.act()
 
   <hgroup>
