@@ -63,6 +63,9 @@ action count_rounds() {
 // Whether anyone in this tab's audience could sing the line's song.
 pub fn is_known(line: Line) -> Bool { state.show.night.audience.voices(line.refrain) > 0 }
 
+// The play comes first, and the house sings only what it knows.
+pub fn can_be_heard(line: Line) -> Bool { @round is none and is_known(line) }
+
 pub fn sing_line(line: Line) {
   // It never cuts the play's song short, or starts while the book is closed or nobody knows it.
   spec is_free = old @turn is not :round(_)
@@ -76,7 +79,7 @@ pub fn sing_line(line: Line) {
     }
   }
 
-  if @turn is :round(_) or not state.is_book_open or not is_known(line) { return }
+  if not state.is_book_open or not can_be_heard(line) { return }
   Speakers.play(mix.sounds_from_book(line.refrain))
   @turn = :line(line)
 }

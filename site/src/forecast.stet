@@ -1,5 +1,5 @@
 // What the prompt book can tell of the next scene, while a moral is being chosen.
-import ./notes { Notes, least_noted, note_on }
+import ./notes { Notes, note_on, worth_noting }
 import ./performance { after_moral }
 import ./refrain { Refrain }
 import ./scene { Deed, Person }
@@ -21,7 +21,7 @@ pub fn forecast_for(notes: Notes, show: Show, moral: Refrain) -> Forecast? {
     }
   }
 
-  if show.beat != :decision or show.night.ending() is not none { return none }
+  if not show.can_look_ahead() { return none }
   deeds = show.night.deeds()
   if not notes.has(note_on(:leaning, deeds)) { return none }
 
@@ -29,7 +29,7 @@ pub fn forecast_for(notes: Notes, show: Show, moral: Refrain) -> Forecast? {
   // it.
   rehearsal = after_moral(show.night, moral)
   next = rehearsal.acts[deeds.size]
-  known = Refrain.all.filter(refrain => next.audience.voices(refrain) >= least_noted)
+  known = worth_noting(next.audience)
   if known.any(refrain => not notes.has(note_on(:fit(refrain), deeds))) { return :cannot_tell }
   :will_do(next.scene.decider, next.choice().deed)
 }

@@ -11,6 +11,11 @@ import ./show { Show }
 // A refrain's fit is noted if this many people know it. Fewer never sing it, however well it fits.
 pub const least_noted = 25
 
+// The refrains whose fit is noted, in a scene that opens to this audience.
+pub fn worth_noting(audience: Audience) -> List<Refrain> {
+  Refrain.all.filter(refrain => audience.voices(refrain) >= least_noted)
+}
+
 pub type Topic = leaning | fit(Refrain) | line(Refrain)
 
 // A note only names a part of the script. What it says is looked up there.
@@ -97,7 +102,7 @@ fn Notes.note_latest_scene(edit self, night: Performance) {
   latest = night.acts.size - 1
   act = night.acts[latest]
   deeds = night.deeds()
-  known = Refrain.all.filter(refrain => act.audience.voices(refrain) >= least_noted)
+  known = worth_noting(act.audience)
   @taken.add(note_on(:leaning, deeds[..latest]))
   @taken.extend(known.map(refrain => note_on(:fit(refrain), deeds[..latest])))
   @taken.extend(act.songs.map(song => note_on(:line(song.cue.refrain), deeds[..latest])))

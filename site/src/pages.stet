@@ -31,7 +31,7 @@ pub fn has_seen(notes: Notes, episode: Episode) -> Bool {
 
 // The page that the book opens at, or none for its top.
 pub fn opening_page(notes: Notes, show: Show) -> Episode? {
-  if show.beat != :decision or show.night.ending() is not none { return none }
+  if not show.can_look_ahead() { return none }
   next = plot.episode_after(show.night.deeds())
   if has_seen(notes, next) { next } else { none }
 }

@@ -47,6 +47,9 @@ pub fn Show.has_heard_songs(self) -> Bool { @beat is not :lobby | :opening }
 
 pub fn Show.is_decided(self) -> Bool { @beat is :decision | :moral | :finale }
 
+// Whether a moral is being chosen, and another scene will follow it.
+pub fn Show.can_look_ahead(self) -> Bool { @beat == :decision and @night.ending() is none }
+
 // The moral that the chorus has given the scene that's showing.
 pub fn Show.moral(self) -> Refrain? { @night.morals.get(@scene_number() - 1) }
 

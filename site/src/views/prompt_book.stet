@@ -127,7 +127,7 @@ view Reprise(line: Line) {
       class="small"
       aria-label="{label}: {line.refrain.title}"
       aria-describedby={if is_known { "play-first" } else { reason_id }}
-      disabled={conductor.round is not none or not is_known}
+      disabled={not conductor.can_be_heard(line)}
       on.click={if is_sung { conductor.stop_line() } else { conductor.sing_line(line) }}
     >
       <Icon name={if is_sung { icons.circle_stop } else { icons.music }}/> {label}
