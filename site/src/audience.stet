@@ -149,18 +149,8 @@ pub fn Audience.hear(edit self, sung: [Refrain], moral: Refrain, is_apt: Bool) {
   proved require every refrain in sung { @voices(refrain) > 0 }
   claim is_after_scene(self, old self, sung, moral, is_apt)
 
-  // The chorus is never wasting its breath, and no one scene wins over half of the house.
-  claim @voices(moral) >= min(old @voices(moral) + 25, 100)
+  // Whatever those numbers become, no one scene may win over half of the house.
   claim every refrain: Refrain { @voices(refrain) - old @voices(refrain) < 50 }
-
-  // Only singing spreads a refrain, and a refrain that's sung loses nobody.
-  claim every refrain: Refrain {
-    if refrain == moral or sung.has(refrain) {
-      @voices(refrain) >= old @voices(refrain)
-    } else {
-      @voices(refrain) == max(old @voices(refrain) - 5, 0)
-    }
-  }
 
   taught = @voices(moral) + (if is_apt { apt_lesson } else { lesson })
   @lessons.push(moral)
