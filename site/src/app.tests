@@ -1,9 +1,28 @@
 // Tests of playing a scene, and of what the page shows of it.
-import test_tabs { BrowserTab, css }
-import ./helpers { Ears, hear_decision, open_play, play }
+import test_tabs { BrowserTab, css, open_tab }
+import ./helpers { Ears, hear_decision, knowers, open_play, play }
 import ./sound/speakers { Speakers }
 
 with test_tabs, Speakers = Ears {}
+
+test "README.md's example runs as shown" {
+  tab = open_tab("/")
+  for button in ["Raise the curtain", "Listen to the house"] { tab.click(button) }
+
+  expect tab.texts(css(".verdict")) == ["Nobody sings, so Theron decides alone."]
+  tab.click("Sing Against pride")
+  expect knowers(tab) == [35, 0, 0, 0, 0, 0]
+  tab.click("Next scene")
+  expect tab.texts(css("h2")) == ["The Wreck"]
+  expect tab.texts(css(".deed"))[0] == "Swear to kill Lykos"
+  expect tab.texts(css(".weight")) == ["70", "0"]
+  tab.click("Listen to the house")
+  expect tab.texts(css(".heard .aside")) == ["35 people sing Against pride, which fits perfectly."]
+  expect tab.texts(css(".weight")) == ["70", "105"]
+  tab.click("Let Theron decide")
+  expect tab.texts(css(".verdict")) == ["The audience has changed Theron's mind."]
+  expect tab.texts(css(".chosen .deed")) == ["Only send him away (chosen)"]
+}
 
 test "the first scene is decided in silence, and only then can the chorus sing" {
   tab = open_play()
